@@ -1,0 +1,13 @@
+import ./names { Name }
+import ./permits { Permit }
+
+pub fn name(typed: Str) -> Name { Name.of(typed) else panic("a test's name is blank") }
+
+pub fn permit(id: Str, permit_type: Str, crews: [Str], shifts: [Str]) -> Permit {
+  Permit {
+    id: name(id),
+    permit_type: name(permit_type),
+    crews: crews.map(crew => name(crew)),
+    shifts: shifts.map(shift => name(shift)),
+  }
+}
