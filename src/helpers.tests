@@ -1,3 +1,4 @@
+import ./hazards { Hazard, Phrase }
 import ./names { Name }
 import ./permits { Permit }
 
@@ -9,5 +10,12 @@ pub fn permit(id: Str, permit_type: Str, crews: [Str], shifts: [Str]) -> Permit 
     permit_type: name(permit_type),
     crews: crews.map(crew => name(crew)),
     shifts: shifts.map(shift => name(shift)),
+  }
+}
+
+pub fn hazard(phrase: Str, permit_types: [Str]) -> Hazard {
+  Hazard {
+    phrase: Phrase.of(phrase) else panic("a test's phrase has no words"),
+    permit_types: permit_types.map(permit_type => name(permit_type)),
   }
 }

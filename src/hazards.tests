@@ -1,0 +1,115 @@
+import ./helpers { hazard }
+
+fn table_of(entries: [Hazard]) -> Table { Table.of(entries) else panic("the table is small") }
+
+fn found(phrases: [Str], description: Str) -> List<Text> {
+  hazard_table = table_of(phrases.map(phrase => hazard(phrase, ["Permit"])))
+  hazard_table.find_in(description).map(present => present.phrase.text)
+}
+
+fn finds(phrase: Str, description: Str) -> Bool { found([phrase], description) == [phrase] }
+
+test "a phrase is found whatever is around it or between its words" {
+  before = each("", "Some ", "(", "“", "⚠\u{fe0f}", "≠", "=\u{338}")
+  between = each(" ", "   ", "-", "–", "_", "\r\n", "\u{a0}", "\u{200b}", ". ")
+  after = each("", " on deck", ".", "'s", "²", "™")
+  expect finds("hot work", "{before}hot{between}work{after}")
+}
+
+test "part of a word is never a match" {
+  expect not finds(
+    "hot work",
+    each("shot work", "hot works", "hotwork", "hot work2", "éhot work", "hot work\u{301}"),
+  )
+  expect not finds("cafe", each("café", "cafe\u{301}"))
+}
+
+test "the words have to be together and in order" {
+  expect not finds("hot work", each("work hot", "hot roof work", "hot", ""))
+}
+
+test "case is ignored, in any alphabet" {
+  expect finds("Hot Work", each("hot work", "HOT WORK", "hOt wOrK"))
+  expect finds("échafaudage", each("ÉCHAFAUDAGE", "E\u{301}chafaudage"))
+  expect finds("Schweißen", "SCHWEISSEN")
+  expect finds("сварка", "СВАРКА")
+  expect finds("ύψος", "ΎΨΟΣ")
+  expect finds("iskele kazısı", "İSKELE KAZISI")
+}
+
+test "what's pasted from a document can't hide a phrase" {
+  expect finds("confined space", each("con\u{fb01}ned space", "con\u{ad}fined space"))
+  expect finds("hot work", "ＨＯＴ　ＷＯＲＫ")
+}
+
+test "phrases that overlap are all found, once each, in the table's order" {
+  phrases: List<Str> = ["height", "work at height", "hot work", "hot", "crane"]
+  expect found(phrases, "Hot work at height, then more hot work")
+    == ["height", "work at height", "hot work", "hot"]
+}
+
+test "a near miss doesn't hide a later match" {
+  expect finds("hot work", "shot work, hot hot work")
+}
+
+test "a phrase that's listed twice requires both types" {
+  hazard_table = table_of([hazard("hot work", ["Hot"]), hazard("HOT-WORK", ["Fire Watch"])])
+  expect hazard_table.find_in("hot work") == [hazard("hot work", ["Hot", "Fire Watch"])]
+}
+
+test "a phrase needs a word" { expect Phrase.of(each("", " ", "--", "\u{ad}")) is none }
+
+test "any phrase is found in a description that quotes it" (
+  before: Text,
+  typed: Text,
+  after: Text,
+) {
+  phrase = Phrase.of(typed) else return
+  expect found([typed], "{before} {typed} {after}") == [phrase.text]
+}
+
+// These words begin and end with each other, so that near misses are common.
+type Word = a | b | ab | ba | aa
+
+table Gap | text: Str {
+  space   | " "
+  hyphen  | "-"
+  comma   | ", "
+  newline | "\n"
+}
+
+fn has_run(words: [Word], run: [Word]) -> Bool {
+  for start in 0..words.size {
+    if words[start..].first_items(run.size) == run { return true }
+  }
+
+  false
+}
+
+test "the search agrees with comparing word by word" (
+  drawn: List<(Word, Word?, Word?)>,
+  written: List<(Word, Bool, Gap)>,
+) {
+  var phrases = List<List<Word>>()
+  for (first, second, third) in drawn {
+    var phrase: List<Word> = [first]
+    if second is some(word) { phrase.push(word) }
+    if third is some(word) { phrase.push(word) }
+    phrases.push_unique(phrase)
+  }
+
+  var description = ""
+  for (word, is_upper, gap) in written {
+    description.add(if is_upper { word.name.upper_ascii() } else { word.name })
+    description.add(gap.text)
+  }
+
+  words = written.map(item => item.0)
+  texts = phrases.map(phrase => phrase.map(word => word.name).join(" "))
+  var expected = List<Text>()
+  for at, phrase in phrases {
+    if has_run(words, phrase) { expected.push(texts[at]) }
+  }
+
+  expect found(texts.map(text => text[..]), description) == expected
+}
