@@ -1,0 +1,111 @@
+// Decides which permits each task needs, and whether it has them.
+import ./hazards { Hazard }
+import ./names { Name }
+import ./permits { Permit, Register }
+
+pub data Task { id: Name, crew: Name, shift: Name, description: Text }
+
+// A permit type that a task needs, with all the permits of that type that cover the task.
+pub data Requirement { permit_type: Name, covered_by: List<Permit> }
+
+pub data Assessment { task: Task, found: List<Hazard>, requirements: List<Requirement> }
+
+pub fn Requirement.is_missing(self) -> Bool { @covered_by.is_empty() }
+
+pub fn Assessment.passes(self) -> Bool { not @requirements.any(needed => needed.is_missing()) }
+
+// The spec's rule, written apart from the code that it checks.
+spec fn authorizes(permit: Permit, permit_type: Name, task: Task) -> Bool {
+  permit.permit_type.key == permit_type.key
+    and (any crew in permit.crews { crew.key == task.crew.key })
+    and (any shift in permit.shifts { shift.key == task.shift.key })
+}
+
+spec fn has_permit(task: Task, permit_type: Name, register: Register) -> Bool {
+  any permit in register.permits { authorizes(permit, permit_type, task) }
+}
+
+spec fn may_start(task: Task, found: [Hazard], register: Register) -> Bool {
+  every hazard in found {
+    every permit_type in hazard.permit_types { has_permit(task, permit_type, register) }
+  }
+}
+
+spec fn requires(found: [Hazard], permit_type: Name) -> Bool {
+  any hazard in found { hazard.permit_types.has(permit_type) }
+}
+
+// Lists each type once, in the spelling that comes first.
+fn required_types(found: [Hazard]) -> List<Name> {
+  claim every listed in result { requires(found, listed) }
+  claim every hazard in found {
+    every permit_type in hazard.permit_types {
+      any listed in result { listed.key == permit_type.key }
+    }
+  }
+
+  var required = List<Name>()
+  for hazard in found {
+    for permit_type in hazard.permit_types {
+      if not required.any(listed => listed.key == permit_type.key) { required.push(permit_type) }
+    }
+  }
+
+  required
+}
+
+fn requirement(task: Task, permit_type: Name, register: Register) -> Requirement {
+  claim result.permit_type == permit_type
+  claim result.is_missing() == not has_permit(task, permit_type, register)
+  claim every permit in result.covered_by {
+    register.permits.has(permit) and authorizes(permit, permit_type, task)
+  }
+
+  covered_by = register.permits.filter(permit => permit.covers(permit_type, task.crew, task.shift))
+  Requirement { permit_type, covered_by }
+}
+
+// `found` has the hazards whose phrases are in the task's description.
+pub fn assess(task: Task, found: [Hazard], register: Register) -> Assessment {
+  claim result.task == task and result.found == found
+  claim result.passes() == may_start(task, found, register)
+
+  // Every required type is listed, and no other. It's marked missing exactly when it is.
+  claim every hazard in found {
+    every permit_type in hazard.permit_types {
+      any needed in result.requirements { needed.permit_type.key == permit_type.key }
+    }
+  }
+
+  claim every needed in result.requirements {
+    requires(found, needed.permit_type)
+      and needed.is_missing() == not has_permit(task, needed.permit_type, register)
+  }
+
+  // Nobody is sent to work on a permit that was never issued, or is for something or someone else.
+  claim every needed in result.requirements {
+    every permit in needed.covered_by {
+      register.permits.has(permit) and authorizes(permit, needed.permit_type, task)
+    }
+  }
+
+  requirements = required_types(found).map(permit_type => requirement(task, permit_type, register))
+  Assessment { task, found, requirements }
+}
+
+// A permit that's listed under two requirements, even for different tasks, counts as the same type.
+pub proof fn one_permit_is_one_type(
+  register: Register,
+  a: Task,
+  b: Task,
+  xs: [Hazard],
+  ys: [Hazard],
+) {
+  claim every first in assess(a, xs, register).requirements {
+    every second in assess(b, ys, register).requirements {
+      if first.covered_by.any(p => second.covered_by.any(q => p.id.key == q.id.key)) {
+        first.permit_type.key == second.permit_type.key
+      }
+    }
+  }
+}

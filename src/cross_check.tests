@@ -1,0 +1,46 @@
+import ./helpers { hazard, name, permit }
+
+// Assesses a task for crew Alpha on the day shift.
+fn assessed(found: [Hazard], issued: [Permit]) -> Assessment {
+  var register = Register.new()
+  for entry in issued { register.add(entry) }
+  task = Task { id: name("T1"), crew: name("Alpha"), shift: name("day"), description: "Work" }
+  assess(task, found, register)
+}
+
+fn Assessment.missing(self) -> List<Text> {
+  @requirements.filter(needed => needed.is_missing()).map(needed => needed.permit_type.text)
+}
+
+test "a task with no hazards needs no permit" { expect assessed([], []).passes() }
+
+test "a task passes with a permit of each type, and all that cover it are listed" {
+  assessment = assessed(
+    [hazard("weld", ["Hot", "Fire Watch"])],
+    [
+      permit("P1", "Hot", ["Alpha"], ["day"]),
+      permit("P2", "Hot", ["Bravo"], ["day"]),
+      permit("P3", "fire watch", ["Bravo", "ALPHA"], ["night", "Day"]),
+      permit("P4", "Hot", ["Alpha"], ["day"]),
+      permit("P5", "Height", ["Alpha"], ["day"]),
+    ],
+  )
+  expect assessment.passes()
+  expect assessment.requirements.map(needed => needed.covered_by.map(by => by.id.text).join(" "))
+    == ["P1 P4", "P3"]
+}
+
+test "every missing type is named, once" {
+  found = [hazard("weld", ["Hot", "Gas"]), hazard("tank", ["Entry", "GAS", "Rescue"])]
+  assessment = assessed(found, [permit("P1", "Entry", ["Alpha"], ["day"])])
+  expect not assessment.passes()
+  expect assessment.missing() == ["Hot", "Gas", "Rescue"]
+}
+
+test "the crew from one permit and the shift from another don't add up" {
+  issued = [
+    permit("P1", "Hot", ["Alpha"], ["night"]),
+    permit(each("P1", "P2"), "Hot", ["Bravo"], ["day"]),
+  ]
+  expect assessed([hazard("weld", ["Hot"])], issued).missing() == ["Hot"]
+}
