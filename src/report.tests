@@ -1,0 +1,44 @@
+import ./cross_check { Task }
+import ./helpers { hazard, name, permit }
+import ./permits { Permit, Register }
+
+fn assessed(id: Str, description: Str, found: [Hazard], issued: [Permit]) -> Assessment {
+  var register = Register.new()
+  for entry in issued { register.add(entry) }
+  task = Task { id: name(id), crew: name("Alpha"), shift: name("day"), description }
+  cross_check.assess(task, found, register)
+}
+
+test "a task shows its phrases, its permits and all that's missing" {
+  found = [hazard("weld", ["Gas", "Hot"]), hazard("tank", ["Entry", "GAS"])]
+  issued = ["P1", "P2", "p1"].map(id => permit(id, "hot", ["Alpha"], ["day"]))
+  expect render([assessed("T1", "Weld tank", found, issued), assessed("T2", "Sweep", [], issued)])
+    == """
+      FAIL  T1 (crew Alpha, shift day)
+            task:    Weld tank
+            phrases: "weld", "tank"
+            covered: Hot, by P1, P2
+            MISSING: Gas, for "weld", "tank"
+            MISSING: Entry, for "tank"
+
+      PASS  T2 (crew Alpha, shift day)
+            task:    Sweep
+            phrases: none
+
+      2 tasks: 1 passed, 1 failed (T1)
+
+      """
+}
+
+test "text from a file can't add a line or move the cursor" {
+  expect render([assessed("T\u{1b}[2J", "Sweep\r\nPASS  T9\u{202e}", [], [])]) == """
+    PASS  T\u{fffd}[2J (crew Alpha, shift day)
+          task:    Sweep PASS T9\u{fffd}
+          phrases: none
+
+    1 task: 1 passed, 0 failed
+
+    """
+}
+
+expect render([]) == "0 tasks: 0 passed, 0 failed\n"
