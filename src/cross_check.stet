@@ -93,6 +93,20 @@ pub fn assess(task: Task, found: [Hazard], register: Register) -> Assessment {
   Assessment { task, found, requirements }
 }
 
+pub fn assess_day(
+  tasks: [Task],
+  hazard_table: hazards.Table,
+  register: Register,
+) -> List<Assessment> {
+  // No task is dropped, and each is judged by the phrases in its own description.
+  claim result.size == tasks.size
+  claim every at, task in tasks {
+    result[at] == assess(task, hazard_table.find_in(task.description), register)
+  }
+
+  tasks.map(task => assess(task, hazard_table.find_in(task.description), register))
+}
+
 // A permit that's listed under two requirements, even for different tasks, counts as the same type.
 pub proof fn one_permit_is_one_type(
   register: Register,
