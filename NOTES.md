@@ -17,3 +17,22 @@
    where it overlaps another. Part of a word is never a match.
 5. Every task is in the report, and the command succeeds only if all of them pass.
 6. A row that can't be understood is never skipped. It stops the check, which says where it is.
+
+## Other rules
+- A word is a run of letters and digits, with their accents. Accents count, so "cafe" doesn't match
+  "café". Text in a script that's written without spaces is split only at its punctuation.
+- Invisible characters in a phrase or a description are ignored, except that a zero-width space
+  separates words. Ligatures and full-width letters match their plain forms, and Turkish İ and ı
+  match i.
+- Negation isn't understood: "no hot work" requires a hot work permit.
+- A phrase that's listed more than once requires all the types that it's listed with.
+- A phrase with a comma or a line break is refused, since it's likely to be a mistyped list. So is a
+  phrase with no words, and a hazard table with no phrases.
+- A blank cell in a needed column is refused, and never means "all". A wholly blank row is ignored.
+- A task has one crew and one shift. For more, repeat its row, and each is judged and counted alone.
+- A permit covers each of its crews on each of its shifts, for any number of tasks. It may have
+  several rows, each of which stands alone, but it's refused if they give it different types.
+- A day with no tasks passes, and a permit that no task needs is ignored.
+- The first problem in a file stops the check, and no report is printed.
+- Tasks are reported in the file's order, and phrases in the table's. A description is shown on one
+  line, and control characters are shown as U+FFFD.
