@@ -42,9 +42,10 @@ Proved, for the phrases that were found and the rows that were read:
 - Every required type is worked out, and is marked missing exactly when no such permit exists.
 - A permit that's counted for a task was issued, for that type, crew and shift. No permit counts as
   two types.
-- Every task gets a verdict, and a check ends with exit code 0 only if all of them pass.
+- Every task that's handed to the check gets a verdict, and it ends with exit code 0 only if every
+  verdict is a pass.
 
-Only tested: reading the files, ignoring case and spacing in names, finding the phrases and the types
-that the table gives them, the text of the report, and the other exit codes. The search and the
-whole command are each compared with a simple model on generated input, and one test runs 10,000
-phrases, tasks and permits.
+Only tested: reading the files and handing their rows to the check, ignoring case and spacing in
+names, finding the phrases and the types that the table gives them, the text of the report, and the
+other exit codes. The search and the whole command are each compared with a simple model on
+generated input, and one test runs 10,000 phrases, tasks and permits.
