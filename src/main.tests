@@ -92,88 +92,178 @@ test "a report that nobody received isn't a success" with scenarios {
   })
 }
 
-// A model of the spec, which shares no code with the program. Each phrase is one word, since
-// hazards.tests has a model of the search.
-type Word = weld | welder | tank | roof
-type Kind = hot | entry | height
+// A model of the spec, which shares no code with the program. There are few words, so that phrases
+// often overlap, nearly match, or are listed twice.
+type Word = hot | work | works
+type Kind = fire | entry | height
 type Crew = a | ab
 type Shift = day | night
 
-data ModelTask { crew: Crew, shift: Shift, words: List<Word> }
-data ModelPermit { kind: Kind, crew: Crew, other_crew: Crew, shift: Shift, other_shift: Shift }
+table Gap | text: Str {
+  space   | " "
+  hyphen  | "-"
+  slash   | " / "
+}
+
+// How the person who wrote a row typed it.
+data Style { is_upper: Bool, gap: Gap }
+
+data ModelPhrase { first: Word, second: Word?, third: Word? }
+
+data ModelRule {
+  phrase: ModelPhrase,
+  other_phrase: ModelPhrase?,
+  kind: Kind,
+  other_kind: Kind?,
+  style: Style,
+}
+
+data ModelTask { crew: Crew, shift: Shift, words: List<Word>, style: Style }
+
+// Two rows with the same kind and the same `is_spare` are entries of one permit.
+data ModelPermit {
+  kind: Kind,
+  is_spare: Bool,
+  crew: Crew,
+  other_crew: Crew,
+  shift: Shift,
+  other_shift: Shift,
+}
+
+// A phrase and the kinds that it requires, with the spelling of each.
+data Listing { words: List<Word>, text: Text, kinds: List<(Kind, Text)> }
+
+fn Style.spell(self, names: [Str]) -> Text {
+  joined = names.join(@gap.text)
+  if @is_upper { joined.upper_ascii() } else { joined }
+}
+
+fn ModelPhrase.words(self) -> List<Word> {
+  [some(@first), @second, @third].filter_map(word => word)
+}
+
+fn ModelRule.listings(self) -> List<Listing> {
+  kinds = [some(@kind), @other_kind].filter_map(kind => kind)
+  [some(@phrase), @other_phrase].filter_map(phrase => phrase).map(phrase => Listing {
+    words: phrase.words(),
+    text: @style.spell(phrase.words().map(word => word.name)),
+    kinds: kinds.map(kind => (kind, @style.spell([kind.name]))),
+  })
+}
+
+fn ModelTask.description(self) -> Text { "Do {@style.spell(@words.map(word => word.name))}." }
+
+fn ModelTask.mentions(self, phrase: [Word]) -> Bool {
+  for start in 0..@words.size {
+    if @words[start..].first_items(phrase.size) == phrase { return true }
+  }
+
+  false
+}
+
+fn ModelPermit.id(self) -> Text { "P{Int(@kind)}{Int(@is_spare)}" }
 
 fn ModelPermit.covers(self, kind: Kind, task: ModelTask) -> Bool {
   @kind == kind and [@crew, @other_crew].has(task.crew) and [@shift, @other_shift].has(task.shift)
 }
 
-fn write_day(rules: [(Word, Kind)], tasks: [ModelTask], issued: [ModelPermit]) {
+fn write_day(rules: [ModelRule], tasks: [ModelTask], issued: [ModelPermit]) {
   var hazard_rows = "phrase,requires\n"
-  for (word, kind) in rules { hazard_rows.add("{word.name},{kind.name}\n") }
+  for rule in rules {
+    listings = rule.listings()
+    phrases = listings.map(listing => listing.text).join("; ")
+    hazard_rows.add("{phrases},{listings[0].kinds.map(kind => kind.1).join("; ")}\n")
+  }
+
   write_file("hazards.csv", hazard_rows)
 
   var task_rows: Text = task_headings
   for at, task in tasks {
-    description = task.words.map(word => word.name.upper_ascii()).join("/")
-    task_rows.add("T{at},{task.crew.name},{task.shift.name},Do {description}\n")
+    task_rows.add("T{at},{task.crew.name},{task.shift.name},{task.description()}\n")
   }
 
   write_file("tasks.csv", task_rows)
 
   var permit_rows = "id,type,crews,shifts\n"
-  for at, permit in issued {
+  for permit in issued {
     crews = "{permit.crew.name};{permit.other_crew.name}"
     shifts = "{permit.shift.name};{permit.other_shift.name}"
-    permit_rows.add("P{at},{permit.kind.name},{crews},{shifts}\n".upper_ascii())
+    permit_rows.add("{permit.id()},{permit.kind.name},{crews},{shifts}\n".upper_ascii())
   }
 
   write_file("permits.csv", permit_rows)
 }
 
-// Returns the lines that the report should have about a task's permits, sorted.
-fn permit_lines(task: ModelTask, rules: [(Word, Kind)], issued: [ModelPermit]) -> List<Text> {
-  var lines = List<Text>()
-  for kind in Kind.all {
-    if not task.words.any(word => rules.has((word, kind))) { continue }
-    var ids = List<Text>()
-    for at, permit in issued {
-      if permit.covers(kind, task) { ids.push("P{at}") }
-    }
-
-    lines.push(
-      if ids.is_empty() {
-        "MISSING: {kind.name}"
-      } else {
-        "covered: {kind.name}, by {ids.join(", ")}"
-      }
-    )
+// Returns each phrase that the task mentions, once, with the kinds from all of its listings.
+fn phrases_in(task: ModelTask, rules: [ModelRule]) -> List<Listing> {
+  mentioned =
+    rules.flat_map(rule => rule.listings()).filter(listing => task.mentions(listing.words))
+  var found = List<Listing>()
+  for listing in mentioned {
+    if found.any(earlier => earlier.words == listing.words) { continue }
+    kinds = mentioned.filter(other => other.words == listing.words).flat_map(other => other.kinds)
+    found.push(Listing { ..listing, kinds })
   }
 
-  lines.sorted()
+  found
 }
 
-test "the verdicts, permits and exit code match a model of the spec" (
-  drawn_rules: List<(Word, Kind)>,
+fn quoted(found: [Listing]) -> Text { found.map(listing => "\"{listing.text}\"").join(", ") }
+
+// Returns what the report should say about a task, and whether it passes.
+fn model_block(id: Str, task: ModelTask, found: [Listing], issued: [ModelPermit]) -> (Text, Bool) {
+  var seen = List<Kind>(), covered_lines = "", missing_lines = ""
+  for (kind, spelling) in found.flat_map(listing => listing.kinds) {
+    if seen.has(kind) { continue }
+    seen.push(kind)
+
+    var ids = List<Text>()
+    for permit in issued {
+      if permit.covers(kind, task) { ids.push_unique(permit.id()) }
+    }
+
+    if ids.is_empty() {
+      reasons = found.filter(listing => listing.kinds.any(named => named.0 == kind))
+      missing_lines.add("      MISSING: {spelling}, for {quoted(reasons)}\n")
+    } else {
+      covered_lines.add("      covered: {spelling}, by {ids.join(", ")}\n")
+    }
+  }
+
+  passes = missing_lines.is_empty()
+  block = """
+    {if passes { "PASS" } else { "FAIL" }}  {id} (crew {task.crew.name}, shift {task.shift.name})
+          task:    {task.description()}
+          phrases: {if found.is_empty() { "none" } else { quoted(found) }}
+    {covered_lines}{missing_lines}
+
+    """
+  (block, passes)
+}
+
+fn model_result(rules: [ModelRule], tasks: [ModelTask], issued: [ModelPermit]) -> CommandResult {
+  var stdout = "", failed = List<Text>()
+  for at, task in tasks {
+    (block, passes) = model_block("T{at}", task, phrases_in(task, rules), issued)
+    stdout.add(block)
+    if not passes { failed.push("T{at}") }
+  }
+
+  stdout.add(if tasks.size == 1 { "1 task" } else { "{tasks.size} tasks" })
+  stdout.add(": {tasks.size - failed.size} passed, {failed.size} failed")
+  stdout.add(if failed.is_empty() { "\n" } else { " ({failed.join(", ")})\n" })
+  CommandResult { exit_code: if failed.is_empty() { 0 } else { 1 }, stdout }
+}
+
+test "the whole report and the exit code match a model of the spec" (
+  first_rule: ModelRule,
+  other_rules: List<ModelRule>,
   tasks: List<ModelTask>,
   issued: List<ModelPermit>,
 ) with scenarios {
-  rules = drawn_rules + [(Word.weld, Kind.hot)]  // An empty table is refused.
+  rules = other_rules + [first_rule]  // An empty table is refused.
   with_site(() => {
     write_day(rules, tasks, issued)
-    result = run_command(all_files)
-    blocks = result.stdout.split_text("\n\n").list()
-    expect blocks.size == tasks.size + 1
-
-    var any_failed = false
-    for at, task in tasks {
-      expected = permit_lines(task, rules, issued)
-      has_failed = expected.any(line => line.starts_with("MISSING"))
-      if has_failed { any_failed = true }
-
-      lines = blocks[at].lines()
-      expect lines[0].starts_with("{if has_failed { "FAIL" } else { "PASS" }}  T{at} ")
-      expect lines[3..].map(line => "{line.trim().cut_text(", for ").0}").sorted() == expected
-    }
-
-    expect result.exit_code == if any_failed { 1 } else { 0 }
+    expect run_command(all_files) == model_result(rules, tasks, issued)
   })
 }
