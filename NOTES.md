@@ -26,8 +26,8 @@
   match i.
 - Negation isn't understood: "no hot work" requires a hot work permit.
 - A phrase that's listed more than once requires all the types that it's listed with.
-- A phrase with a comma or a line break is refused, since it's likely to be a mistyped list. So is a
-  phrase with no words, and a hazard table with no phrases.
+- A phrase with a comma, a line break or another script's comma or semicolon is refused, since it's
+  likely to be a mistyped list. So is a phrase with no words, and a hazard table with no phrases.
 - A blank cell in a needed column is refused, and never means "all". A wholly blank row is ignored.
 - A task has one crew and one shift. For more, repeat its row, and each is judged and counted alone.
 - A permit covers each of its crews on each of its shifts, for any number of tasks. It may have

@@ -29,7 +29,7 @@ pub fn Problem.message(self) -> Text {
     :several_names(column) => "\"{column}\" takes one name, not a list"
     :phrase_without_words(phrase) => "the phrase \"{phrase}\" has no words"
     :ambiguous_phrase(phrase) =>
-      "\"{phrase}\" has a comma or a line break; put ; between phrases, or a space between words"
+      "\"{phrase}\" looks like a list; put ; between phrases, or a space between words"
     :two_types(id, earlier_type) =>
       "permit {id} is already listed as {earlier_type}, and a permit has only one type"
     :no_phrases => "there are no hazard phrases, so every task would pass"
@@ -133,6 +133,16 @@ fn phrase(typed: Str) -> Phrase {
   trimmed = unicode.trim(typed)
 
   // As one phrase, "welding, grinding" would silently miss a task that has either word alone.
-  if trimmed.has(',') or trimmed.has('\n') { fail Problem.ambiguous_phrase(trimmed) }
+  if looks_like_list(trimmed) { fail Problem.ambiguous_phrase(trimmed) }
   Phrase.of(trimmed) else fail Problem.phrase_without_words(trimmed)
 }
+
+// The normal form turns full-width and Greek marks into their plain forms.
+fn looks_like_list(typed: Str) -> Bool {
+  unicode.nfkd(typed).chars.any(c => is_comma_or_semicolon(c) or is_line_break(c))
+}
+
+// The last three are the ideographic comma, and the Arabic comma and semicolon.
+fn is_comma_or_semicolon(c: Char) -> Bool { c is ',' | ';' | '\u{3001}' | '\u{60c}' | '\u{61b}' }
+
+fn is_line_break(c: Char) -> Bool { c is '\n'..='\r' | '\u{85}' | '\u{2028}' | '\u{2029}' }

@@ -53,6 +53,16 @@ test "a hazard table that would let tasks through is refused" {
   expect hazard_problem("\"weld\ngrind\",Hot") == (2, :ambiguous_phrase("weld\ngrind"))
 }
 
+test "a list of phrases isn't taken for one phrase, whichever line break it has" {
+  typed = "weld{each("\r", "\r\n", "\u{b}", "\u{c}", "\u{85}", "\u{2028}", "\u{2029}")}grind"
+  expect hazard_problem("\"{typed}\",Hot") == (2, :ambiguous_phrase(typed))
+}
+
+test "a list of phrases isn't taken for one phrase, whichever comma or semicolon it has" {
+  typed = "weld{each("，", "、", "､", "،", "；", "؛", "\u{37e}")}grind"
+  expect hazard_problem("{typed},Hot") == (2, :ambiguous_phrase(typed))
+}
+
 test "a task needs an id, one crew, one shift and a description" {
   expect task_problem(",A,day,Weld") == (2, :blank("id"))
   expect task_problem("T1, ,day,Weld") == (2, :blank("crew"))

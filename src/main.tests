@@ -77,6 +77,29 @@ test "a bad file is named, and no report is printed" with scenarios {
   })
 }
 
+test "each problem in a row is explained, with its file and line" with scenarios {
+  (file, text, message) = each(
+    ("hazards.csv", "phrase,requires\n", ": there are no hazard phrases, so every task would pass"),
+    ("hazards.csv", "phrase,requires\n--,Hot\n", ", line 2: the phrase \"--\" has no words"),
+    (
+      "hazards.csv",
+      "phrase,requires\n\"cut, weld\",Hot\n",
+      ", line 2: \"cut, weld\" looks like a list; put ; between phrases, or a space between words",
+    ),
+    ("tasks.csv", "{task_headings}\nT1,,day,Weld\n", ", line 3: \"crew\" is blank"),
+    (
+      "tasks.csv",
+      "{task_headings}T1,A;B,day,Weld\n",
+      ", line 2: \"crew\" takes one name, not a list",
+    ),
+    ("tasks.csv", "{task_headings}T1,A,day,\"Weld\n", ", line 2: a quote isn't closed"),
+  )
+  with_site(() => {
+    write_file(file, text)
+    expect run_command(all_files) == refusal("{file}{message}")
+  })
+}
+
 test "the help gives each file's columns, and all three files are needed" with scenarios {
   with_site(() => {
     expect run_command("--help").stdout.contains("id, crew, shift, description")
