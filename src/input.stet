@@ -4,7 +4,7 @@ import csv
 import unicode
 import ./cross_check { Task }
 import ./hazards { Hazard, Phrase }
-import ./names { Name }
+import ./names { Name, is_blank }
 import ./permits { Permit, Register }
 
 // `line` is none for a problem with the whole file.
@@ -104,9 +104,7 @@ fn bad_csv(error: csv.ParseError) -> Invalid {
   Invalid { line: error.line, problem: :bad_csv(error.kind) }
 }
 
-fn is_blank(typed: Str) -> Bool { unicode.trim(typed).is_empty() }
-
-// Returns the cell without the whitespace around it. Fails if that leaves nothing.
+// Returns the cell without the whitespace around it. Fails if it's blank.
 fn cell(row: csv.Reader, column: Str) -> Str {
   typed = row.get(column) else panic("each_row checked the headings")
   if is_blank(typed) { fail Problem.blank(column) }

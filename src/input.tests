@@ -79,6 +79,12 @@ test "a permit needs one type, and a blank never means every crew or shift" {
   expect permit_problem("P1,Hot,A,") == (2, :blank("shifts"))
 }
 
+test "an invisible character can't give a permit a second type, or fill a blank cell" {
+  expect permit_problem("P1,Hot,A,day\nP1\u{200b},Gas,A,day")
+    == (3, :two_types("P1\u{200b}", "Hot"))
+  expect task_problem("T1,A,day,\u{200b}") == (2, :blank("description"))
+}
+
 test "a stray comma or quote can't hide part of a description" {
   expect task_problem("T1,A,day,Sweep, then weld") == (2, :bad_csv(:wrong_cell_count))
   expect task_problem("T1,A,day,\"Sweep\nT2,A,day,Weld\n") == (2, :bad_csv(:unclosed_quote))

@@ -6,12 +6,26 @@ import unicode
 pub type Name { pub readonly text: Text, pub readonly key: Text }
 
 // Returns none if `typed` is blank. Punctuation counts, so that crew "1-2" is never taken for crew
-// "1.2" or crew "12".
+// "1.2" or crew "12". Invisible characters don't, or one permit could be listed as two that look
+// alike.
 pub fn Name.of(typed: Str) -> Name? {
-  text = single_spaced(typed)
-  if text.is_empty() { return none }
-  Name { key: unicode.name_key(text), text }
+  if is_blank(typed) { return none }
+  Name { key: unicode.name_key(single_spaced(visible(typed))), text: single_spaced(typed) }
+}
+
+// Returns whether the text has only whitespace and invisible characters.
+pub fn is_blank(typed: Str) -> Bool {
+  typed.chars.all(c => c.is_space() or unicode.is_default_ignorable(c))
 }
 
 // Trims the text, and turns each run of whitespace, including line breaks, into one space.
 pub fn single_spaced(text: Str) -> Text { unicode.words(text).join(" ") }
+
+fn visible(text: Str) -> Text {
+  var kept = ""
+  for c in text.chars {
+    if not unicode.is_default_ignorable(c) { kept.push_char(c) }
+  }
+
+  kept
+}
