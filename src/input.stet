@@ -6,6 +6,7 @@ import ./cross_check { Task }
 import ./hazards { Hazard, Phrase }
 import ./names { Name, is_blank }
 import ./permits { Permit, Register }
+import ./sheet { Row, Sheet }
 
 // `line` is none for a problem with the whole file.
 pub data Invalid { line: Int?, problem: Problem }
@@ -39,100 +40,111 @@ pub fn Problem.message(self) -> Text {
 
 const list_separator: u8 = ';'
 
-pub fn read_hazards(text: Str) -> hazards.Table {
-  var entries = List<Hazard>()
-  each_row(text, ["phrase", "requires"], row => {
-    permit_types = name_list(row, "requires")
-    for typed in items(row, "phrase") {
-      entries.push(Hazard { phrase: phrase(typed), permit_types })
-    }
-  })
+const hazard_columns: List<Text> = ["phrase", "requires"]
+const task_columns: List<Text> = ["id", "crew", "shift", "description"]
+const permit_columns: List<Text> = ["id", "type", "crews", "shifts"]
 
+pub fn read_hazards(text: Str) -> hazards.Table {
+  sheet = open(text, hazard_columns)
+  entries = sheet.rows.flat_map(row => hazards_in(row))
+  refuse_damage(sheet)
   if entries.is_empty() { fail Invalid { line: none, problem: :no_phrases } }
   hazards.Table.of(entries) else fail Invalid { line: none, problem: :too_many_phrases }
 }
 
 pub fn read_tasks(text: Str) -> List<Task> {
-  var tasks = List<Task>()
-  each_row(text, ["id", "crew", "shift", "description"], row => {
-    tasks.push(Task {
-      id: one_name(row, "id"),
-      crew: one_name(row, "crew"),
-      shift: one_name(row, "shift"),
-      description: cell(row, "description"),
-    })
-  })
-
+  sheet = open(text, task_columns)
+  tasks = sheet.rows.map(row => task_in(row))
+  refuse_damage(sheet)
   tasks
 }
 
 pub fn read_permits(text: Str) -> Register {
+  sheet = open(text, permit_columns)
   var register = Register.new()
-  each_row(text, ["id", "type", "crews", "shifts"], row => {
-    permit = Permit {
-      id: one_name(row, "id"),
-      permit_type: one_name(row, "type"),
-      crews: name_list(row, "crews"),
-      shifts: name_list(row, "shifts"),
+  for row in sheet.rows {
+    permit = permit_in(row)
+    register.add(permit) catch e {
+      fail bad_row(row, :two_types(permit.id.text, e.earlier_type.text))
     }
+  }
 
-    register.add(permit) catch e { fail Problem.two_types(permit.id.text, e.earlier_type.text) }
-  })
-
+  refuse_damage(sheet)
   register
 }
 
-// Calls `handle` for each row under the headings, apart from those with nothing in them.
-fn each_row(text: Str, columns: [Str], handle: fn(csv.Reader) fails Problem) {
-  var reader = csv.named_reader(text, ',') catch e { fail bad_csv(e) }
-  reader.rename_columns(heading => unicode.name_key(heading)) catch e { fail bad_csv(e) }
+fn hazards_in(row: Row) -> List<Hazard> {
+  permit_types = name_list(row, "requires")
+  items(row, "phrase").map(typed => Hazard { phrase: phrase(row, typed), permit_types })
+}
+
+fn task_in(row: Row) -> Task {
+  Task {
+    id: one_name(row, "id"),
+    crew: one_name(row, "crew"),
+    shift: one_name(row, "shift"),
+    description: cell(row, "description"),
+  }
+}
+
+fn permit_in(row: Row) -> Permit {
+  Permit {
+    id: one_name(row, "id"),
+    permit_type: one_name(row, "type"),
+    crews: name_list(row, "crews"),
+    shifts: name_list(row, "shifts"),
+  }
+}
+
+fn open(text: Str, columns: [Text]) -> Sheet {
+  sheet = Sheet.of(text) catch e { fail bad_csv(e) }
   for column in columns {
-    if not reader.names.any(heading => heading == column) {
-      fail Invalid { line: none, problem: :no_column(column) }
-    }
+    if not sheet.headings.has(column) { fail Invalid { line: none, problem: :no_column(column) } }
   }
 
-  loop {
-    has_row = reader.next() catch e { fail bad_csv(e) }
-    if not has_row { return }
-    if reader.row.all(typed => is_blank(typed)) { continue }
-    handle(reader) catch problem { fail Invalid { line: reader.line, problem } }
-  }
+  sheet
+}
+
+// This is called once the rows are read, since a problem in one of them is earlier in the file.
+fn refuse_damage(sheet: Sheet) {
+  if sheet.damage is some(error) { fail bad_csv(error) }
 }
 
 fn bad_csv(error: csv.ParseError) -> Invalid {
   Invalid { line: error.line, problem: :bad_csv(error.kind) }
 }
 
+fn bad_row(row: Row, take problem: Problem) -> Invalid { Invalid { line: row.line, problem } }
+
 // Returns the cell without the whitespace around it. Fails if it's blank.
-fn cell(row: csv.Reader, column: Str) -> Str {
-  typed = row.get(column) else panic("each_row checked the headings")
-  if is_blank(typed) { fail Problem.blank(column) }
+fn cell(row: Row, column: Str) -> Str {
+  typed = row.get(column) else panic("`open` checked the headings")
+  if is_blank(typed) { fail bad_row(row, :blank(column)) }
   unicode.trim(typed)
 }
 
 // Returns the items of a list such as "day; night;", none of which is blank. Fails if it has none.
-fn items(row: csv.Reader, column: Str) -> List<Str> {
+fn items(row: Row, column: Str) -> List<Str> {
   listed = cell(row, column).split(list_separator).filter(item => not is_blank(item))
-  if listed.is_empty() { fail Problem.blank(column) }
+  if listed.is_empty() { fail bad_row(row, :blank(column)) }
   listed
 }
 
-fn name_list(row: csv.Reader, column: Str) -> List<Name> {
+fn name_list(row: Row, column: Str) -> List<Name> {
   items(row, column).map(item => Name.of(item) else panic("an item isn't blank"))
 }
 
-fn one_name(row: csv.Reader, column: Str) -> Name {
-  [only] = name_list(row, column) else fail Problem.several_names(column)
+fn one_name(row: Row, column: Str) -> Name {
+  [only] = name_list(row, column) else fail bad_row(row, :several_names(column))
   only
 }
 
-fn phrase(typed: Str) -> Phrase {
+fn phrase(row: Row, typed: Str) -> Phrase {
   trimmed = unicode.trim(typed)
 
   // As one phrase, "welding, grinding" would silently miss a task that has either word alone.
-  if looks_like_list(trimmed) { fail Problem.ambiguous_phrase(trimmed) }
-  Phrase.of(trimmed) else fail Problem.phrase_without_words(trimmed)
+  if looks_like_list(trimmed) { fail bad_row(row, :ambiguous_phrase(trimmed)) }
+  Phrase.of(trimmed) else fail bad_row(row, :phrase_without_words(trimmed))
 }
 
 // The normal form turns full-width and Greek marks into their plain forms.

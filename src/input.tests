@@ -22,6 +22,12 @@ test "a spreadsheet's export is read, whatever the order and case of its columns
     == [Task { id: name("T1"), crew: name("A"), shift: name("day"), description }]
 }
 
+test "a blank row is ignored, however many cells it has, even above the headings" {
+  blank = each("  ", ",", ",,,", ", ,,,,", "\"\"")
+  tasks = read_tasks("{blank}\n{task_headings}{blank}\nT1,A,day,Weld\n{blank}")
+  expect tasks.map(task => task.id.text) == ["T1"]
+}
+
 test "a day may have no tasks or no permits" {
   expect read_tasks(task_headings).is_empty()
   expect read_permits(permit_headings).permits.is_empty()
@@ -88,6 +94,12 @@ test "an invisible character can't give a permit a second type, or fill a blank 
 test "a stray comma or quote can't hide part of a description" {
   expect task_problem("T1,A,day,Sweep, then weld") == (2, :bad_csv(:wrong_cell_count))
   expect task_problem("T1,A,day,\"Sweep\nT2,A,day,Weld\n") == (2, :bad_csv(:unclosed_quote))
+}
+
+test "the problem that's reported is the first in the file" {
+  expect task_problem("T1,,day,Weld\nT2,A,day{each("", ",\"Weld")}") == (2, :blank("crew"))
+  expect task_problem("T1,A,day\nT2,,day,Weld\n\"") == (2, :bad_csv(:wrong_cell_count))
+  expect read_tasks("id,\"crew") fails Invalid { line: 1, problem: :bad_csv(:unclosed_quote) }
 }
 
 test "a column may be neither missing nor repeated" {
