@@ -107,6 +107,36 @@ pub fn assess_day(
   tasks.map(task => assess(task, hazard_table.find_in(task.description), register))
 }
 
+// The whole rule, in terms of the hazard table as it was written, where a phrase may be repeated.
+pub proof fn table_decides_the_verdict(
+  entries: [Hazard],
+  hazard_table: hazards.Table,
+  task: Task,
+  register: Register,
+) {
+  require hazards.is_merged_from(hazard_table.hazards, entries)
+
+  spec assessment = assess(task, hazard_table.find_in(task.description), register)
+  claim assessment.passes() == every entry in entries {
+    if entry.phrase.is_in(task.description) {
+      every permit_type in entry.permit_types { has_permit(task, permit_type, register) }
+    }
+  }
+
+  // Nobody starts work without a permit that the table asks for, and they're told which it is.
+  claim every entry in entries {
+    every permit_type in entry.permit_types {
+      if entry.phrase.is_in(task.description) and not has_permit(task, permit_type, register) {
+        any needed in assessment.requirements {
+          needed.permit_type.key == permit_type.key and needed.is_missing()
+        }
+      }
+    }
+  }
+
+  hazards.no_type_is_lost_or_added(entries, hazard_table, task.description)
+}
+
 // A permit that's listed under two requirements, even for different tasks, counts as the same type.
 pub proof fn one_permit_is_one_type(
   register: Register,

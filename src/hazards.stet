@@ -22,6 +22,18 @@ spec fn are_distinct(hazards: [Hazard]) -> Bool {
 
 // The types of all the entries that have these words.
 spec fn types_for(words: Str, entries: [Hazard]) -> [Name] {
+  claim every entry in entries {
+    if entry.phrase.words == words {
+      every named in entry.permit_types { result.has(named) }
+    }
+  }
+
+  claim every named in result {
+    any entry in entries {
+      entry.phrase.words == words and entry.permit_types.has(named)
+    }
+  }
+
   entries.flat_map(entry => if entry.phrase.words == words { entry.permit_types } else { [] })
 }
 
@@ -94,6 +106,27 @@ pub fn Table.find_in(self, description: Str) -> List<Hazard> {
   claim every hazard in result { @hazards.has(hazard) and hazard.phrase.is_in(description) }
 
   @indexes_in(searchable_words(description).bytes).keys().sorted().map(index => @hazards[index])
+}
+
+// The types that are found are exactly those of the entries whose phrases are in the description.
+pub proof fn no_type_is_lost_or_added(entries: [Hazard], made: Table, description: Str) {
+  require is_merged_from(made.hazards, entries)
+
+  claim every entry in entries {
+    every permit_type in entry.permit_types {
+      if entry.phrase.is_in(description) {
+        any hazard in made.find_in(description) { hazard.permit_types.has(permit_type) }
+      }
+    }
+  }
+
+  claim every hazard in made.find_in(description) {
+    every permit_type in hazard.permit_types {
+      any entry in entries {
+        entry.phrase.is_in(description) and entry.permit_types.has(permit_type)
+      }
+    }
+  }
 }
 
 spec fn Table.is_at(self, index: Int, text: [u8], at: Int) -> Bool {
