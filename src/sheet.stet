@@ -1,5 +1,6 @@
 // Splits CSV text into its headings and rows.
 import csv
+import system
 import unicode
 import ./names
 
@@ -13,11 +14,49 @@ pub data Sheet { headings: List<Text>, rows: List<Row>, damage: csv.ParseError? 
 data Record { line: Size, cells: List<Text> }
 data Records { list: List<Record>, damage: csv.ParseError? }
 
+// True if the text is valid CSV, and the sheet has each of its rows that isn't blank, in order.
+pub spec fn Sheet.is_all_of(self, text: Str) -> Bool {
+  is_csv(text) and if csv.rows(text, ',') returns written { @has_rows(without_blanks(written)) }
+}
+
+spec fn is_csv(text: Str) -> Bool {
+  csv.is_table(csv.without_bom(text, true), ',', system.no_limit)
+}
+
+spec fn without_blanks(written: [List<Text>]) -> [List<Text>] {
+  written.filter(cells => not every typed in cells { names.is_blank(typed) })
+}
+
+spec fn Sheet.has_rows(self, filled: [List<Text>]) -> Bool {
+  if filled.is_empty() { return @headings.is_empty() and @rows.is_empty() }
+  @headings == filled[0].map(typed => unicode.name_key(typed))
+    and @rows.map(row => row.cells) == filled[1..]
+    and every row in @rows {
+      row.headings == @headings and row.cells.size == @headings.size
+    }
+}
+
 // The first row that isn't blank has the headings. Fails if they can't be read.
 pub fn Sheet.of(text: Str) -> Sheet {
+  claim if succeeds and result.damage is none { result.is_all_of(text) }
+
   Records { list, damage } = records_in(text)
-  var records = list
-  records.retain(record => not is_blank(record.cells))
+  from_filled(drop_blanks(list), damage)
+}
+
+fn drop_blanks(take records: List<Record>) -> List<Record> {
+  claim result.map(record => record.cells)
+    == without_blanks((old records).map(record => record.cells))
+
+  records.retain(record => not record.cells.all(typed => names.is_blank(typed)))
+  records
+}
+
+fn from_filled(take records: List<Record>, damage: csv.ParseError?) -> Sheet {
+  claim if succeeds and result.damage is none {
+    damage is none and result.has_rows((old records).map(record => record.cells))
+  }
+
   if records.is_empty() {
     if damage is some(error) { fail error }
     return Sheet { headings: [], rows: [], damage }
@@ -26,7 +65,14 @@ pub fn Sheet.of(text: Str) -> Sheet {
   headings = headings_in(records.remove(0))
   shared_headings = Frozen.of(headings)
   var rows = List<Row>()
-  for record in take records {
+  for at, record in take records {
+    invariant rows.size == at
+    invariant every i, row in rows {
+      row.cells == (old records)[i + 1].cells
+        and row.headings == headings
+        and row.cells.size == headings.size
+    }
+
     if record.cells.size != headings.size {
       return Sheet {
         headings,
@@ -43,23 +89,48 @@ pub fn Sheet.of(text: Str) -> Sheet {
 
 // Returns none if no column has that heading.
 pub fn Row.get(self, heading: Str) -> Str? {
+  claim (result is not none) == @headings.has(heading)
+  claim if result is some(typed) {
+    any at, named in @headings { named == heading and @cells.get(at) == typed }
+  }
+
   at = try @headings.find_where(named => named == heading)
   @cells[at]
 }
 
 fn records_in(text: Str) -> Records {
+  spec body = csv.without_bom(text, true)
+  claim (result.damage is none) == is_csv(text)
+  claim if csv.rows(text, ',') returns written {
+    result.list.map(record => record.cells) == written
+  }
+
   var reader = csv.reader(text, ','), list = List<Record>()
   loop {
+    invariant not reader.is_exact()
+      and not reader.has_failed()
+      and reader.separator_byte() == ','
+      and reader.names.is_empty()
+      and reader.max_cells == system.no_limit
+    invariant csv.is_table(body, ',', system.no_limit)
+      == csv.is_table(reader.remaining(), ',', system.no_limit)
+    invariant list.size <= csv.table_of(body, ',').size
+    invariant csv.table_of(body, ',')[list.size..] == csv.table_of(reader.remaining(), ',')
+    invariant csv.has_same_cells(
+      list.map(record => record.cells),
+      csv.table_of(body, ',')[..list.size],
+    )
+
     has_row = reader.next() catch e { return Records { list, damage: e } }
     if not has_row { return Records { list, damage: none } }
     list.push(Record { line: reader.line, cells: reader.row })
   }
 }
 
-fn is_blank(cells: [Text]) -> Bool { cells.all(typed => names.is_blank(typed)) }
-
 // Any number of columns may have no heading, but no other heading may be repeated.
 fn headings_in(record: Record) -> List<Text> {
+  claim if succeeds { result == record.cells.map(typed => unicode.name_key(typed)) }
+
   headings = record.cells.map(typed => unicode.name_key(typed))
   var seen = Set<Text>()
   for heading in headings {
