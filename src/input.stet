@@ -44,15 +44,65 @@ const hazard_columns: List<Text> = ["phrase", "requires"]
 const task_columns: List<Text> = ["id", "crew", "shift", "description"]
 const permit_columns: List<Text> = ["id", "type", "crews", "shifts"]
 
+// True if the cell in this column has some names, and they're `listed`.
+spec fn has_names(row: Row, column: Str, listed: [Name]) -> Bool {
+  row.get(column) is some(typed)
+    and not listed.is_empty()
+    and listed.size == split_list(typed).size
+    and every at, item in split_list(typed) { Name.of(item) == listed[at] }
+}
+
+spec fn is_task_of(row: Row, task: Task) -> Bool {
+  has_names(row, "id", [task.id])
+    and has_names(row, "crew", [task.crew])
+    and has_names(row, "shift", [task.shift])
+    and row.get("description") is some(typed)
+    and task.description == unicode.trim(typed)
+}
+
+spec fn is_permit_of(row: Row, permit: Permit) -> Bool {
+  has_names(row, "id", [permit.id])
+    and has_names(row, "type", [permit.permit_type])
+    and has_names(row, "crews", permit.crews)
+    and has_names(row, "shifts", permit.shifts)
+}
+
 pub fn read_hazards(text: Str) -> hazards.Table {
-  sheet = open(text, hazard_columns)
-  entries = sheet.rows.flat_map(row => hazards_in(row))
-  refuse_damage(sheet)
+  claim if succeeds {
+    read_entries(text) returns entries and hazards.is_merged_from(result.hazards, entries)
+  }
+
+  entries = read_entries(text)
   if entries.is_empty() { fail Invalid { line: none, problem: :no_phrases } }
   hazards.Table.of(entries) else fail Invalid { line: none, problem: :too_many_phrases }
 }
 
+fn read_entries(text: Str) -> List<Hazard> {
+  // Unless the file is refused, the entries are those of all its rows, and no others.
+  claim if succeeds {
+    Sheet.of(text).is_all_of(text)
+      and (every row in Sheet.of(text).rows {
+        hazards_in(row) returns listed and every entry in listed { result.has(entry) }
+      })
+      and every entry in result {
+        any row in Sheet.of(text).rows { hazards_in(row) returns listed and listed.has(entry) }
+      }
+  }
+
+  sheet = open(text, hazard_columns)
+  entries = sheet.rows.flat_map(row => hazards_in(row))
+  refuse_damage(sheet)
+  entries
+}
+
 pub fn read_tasks(text: Str) -> List<Task> {
+  // Unless the file is refused, each of its rows is one task.
+  claim if succeeds {
+    Sheet.of(text).is_all_of(text)
+      and result.size == Sheet.of(text).rows.size
+      and every at, row in Sheet.of(text).rows { is_task_of(row, result[at]) }
+  }
+
   sheet = open(text, task_columns)
   tasks = sheet.rows.map(row => task_in(row))
   refuse_damage(sheet)
@@ -60,9 +110,19 @@ pub fn read_tasks(text: Str) -> List<Task> {
 }
 
 pub fn read_permits(text: Str) -> Register {
+  // Unless the file is refused, each of its rows is one entry in the register.
+  claim if succeeds {
+    Sheet.of(text).is_all_of(text)
+      and result.permits.size == Sheet.of(text).rows.size
+      and every at, row in Sheet.of(text).rows { is_permit_of(row, result.permits[at]) }
+  }
+
   sheet = open(text, permit_columns)
   var register = Register.new()
-  for row in sheet.rows {
+  for at, row in sheet.rows {
+    invariant register.permits.size == at
+    invariant every i in 0..at { is_permit_of(sheet.rows[i], register.permits[i]) }
+
     permit = permit_in(row)
     register.add(permit) catch e {
       fail bad_row(row, :two_types(permit.id.text, e.earlier_type.text))
@@ -74,20 +134,34 @@ pub fn read_permits(text: Str) -> Register {
 }
 
 fn hazards_in(row: Row) -> List<Hazard> {
+  // Each of the row's phrases gets all of its types.
+  claim if succeeds {
+    row.get("phrase") is some(typed)
+      and not result.is_empty()
+      and result.size == split_list(typed).size
+      and every at, item in split_list(typed) {
+        Phrase.of(item) == result[at].phrase and has_names(row, "requires", result[at].permit_types)
+      }
+  }
+
   permit_types = name_list(row, "requires")
   items(row, "phrase").map(typed => Hazard { phrase: phrase(row, typed), permit_types })
 }
 
 fn task_in(row: Row) -> Task {
+  claim if succeeds { is_task_of(row, result) }
+
   Task {
     id: one_name(row, "id"),
     crew: one_name(row, "crew"),
     shift: one_name(row, "shift"),
-    description: cell(row, "description"),
+    description: unicode.trim(cell(row, "description")),
   }
 }
 
 fn permit_in(row: Row) -> Permit {
+  claim if succeeds { is_permit_of(row, result) }
+
   Permit {
     id: one_name(row, "id"),
     permit_type: one_name(row, "type"),
@@ -116,35 +190,44 @@ fn bad_csv(error: csv.ParseError) -> Invalid {
 
 fn bad_row(row: Row, take problem: Problem) -> Invalid { Invalid { line: row.line, problem } }
 
-// Returns the cell without the whitespace around it. Fails if it's blank.
+// Fails if the cell is blank.
 fn cell(row: Row, column: Str) -> Str {
   typed = row.get(column) else panic("`open` checked the headings")
   if is_blank(typed) { fail bad_row(row, :blank(column)) }
-  unicode.trim(typed)
+  typed
 }
 
-// Returns the items of a list such as "day; night;", none of which is blank. Fails if it has none.
+// Returns the items of a list such as "day; night;", trimmed and without the blank ones.
+fn split_list(typed: Str) -> List<Str> {
+  typed.split(list_separator).filter(item => not is_blank(item)).map(item => unicode.trim(item))
+}
+
+// Fails if the cell has no items.
 fn items(row: Row, column: Str) -> List<Str> {
-  listed = cell(row, column).split(list_separator).filter(item => not is_blank(item))
+  listed = split_list(cell(row, column))
   if listed.is_empty() { fail bad_row(row, :blank(column)) }
   listed
 }
 
 fn name_list(row: Row, column: Str) -> List<Name> {
+  claim if succeeds { has_names(row, column, result) }
+
   items(row, column).map(item => Name.of(item) else panic("an item isn't blank"))
 }
 
 fn one_name(row: Row, column: Str) -> Name {
+  claim if succeeds { has_names(row, column, [result]) }
+
   [only] = name_list(row, column) else fail bad_row(row, :several_names(column))
   only
 }
 
 fn phrase(row: Row, typed: Str) -> Phrase {
-  trimmed = unicode.trim(typed)
+  claim if succeeds { Phrase.of(typed) == result }
 
   // As one phrase, "welding, grinding" would silently miss a task that has either word alone.
-  if looks_like_list(trimmed) { fail bad_row(row, :ambiguous_phrase(trimmed)) }
-  Phrase.of(trimmed) else fail bad_row(row, :phrase_without_words(trimmed))
+  if looks_like_list(typed) { fail bad_row(row, :ambiguous_phrase(typed)) }
+  Phrase.of(typed) else fail bad_row(row, :phrase_without_words(typed))
 }
 
 // The normal form turns full-width and Greek marks into their plain forms.
