@@ -4,7 +4,31 @@ import ./cross_check { Assessment, Requirement }
 import ./hazards { Hazard }
 import ./names
 
+// True if the line names this permit type, and says rightly whether it's missing.
+spec fn reports(line: Str, needed: Requirement) -> Bool {
+  if needed.is_missing() {
+    line.starts_with("      MISSING: {needed.permit_type.text}, for ")
+  } else {
+    line.starts_with("      covered: {needed.permit_type.text}, by ")
+  }
+}
+
 pub fn render(assessments: [Assessment]) -> Text {
+  // The report has every line, in order, and nothing else.
+  claim result.bytes
+    == report_lines(assessments).flat_map(line => "{printf.replace_control_chars(line)}\n".bytes)
+
+  // Text from the files mustn't be able to redraw the terminal and hide a failure.
+  var report = ""
+  for line in report_lines(assessments) { report.add("{printf.replace_control_chars(line)}\n") }
+  report
+}
+
+fn report_lines(assessments: [Assessment]) -> List<Text> {
+  // Each task has one block, in order.
+  claim result
+    == assessments.flat_map(assessment => task_lines(assessment) + [""]) + [summary(assessments)]
+
   var lines = List<Text>()
   for assessment in assessments {
     lines.append(task_lines(assessment))
@@ -12,54 +36,83 @@ pub fn render(assessments: [Assessment]) -> Text {
   }
 
   lines.push(summary(assessments))
-
-  // Text from the files mustn't be able to redraw the terminal and hide a failure.
-  var report = ""
-  for line in lines { report.add("{printf.replace_control_chars(line)}\n") }
-  report
+  lines
 }
 
 fn task_lines(assessment: Assessment) -> List<Text> {
+  // The block begins with the task's own verdict, and no other line can be taken for one.
+  spec who = "{assessment.task.id.text} (crew {assessment.task.crew.text}, shift {assessment.task.shift.text})"
+  claim result.size > 0
+    and result[0] == if assessment.passes() { "PASS  {who}" } else { "FAIL  {who}" }
+  claim every line in result[1..] { line.starts_with("      ") }
+
+  // Each required type has a line, which says MISSING exactly when it is. No other line says that.
+  claim every needed in assessment.requirements {
+    any line in result { reports(line, needed) }
+  }
+
+  claim every line in result {
+    if line.starts_with("      MISSING") or line.starts_with("      covered") {
+      any needed in assessment.requirements { reports(line, needed) }
+    }
+  }
+
   task = assessment.task
   verdict = if assessment.passes() { "PASS" } else { "FAIL" }
-  var lines: List<Text> = [
+  lines: List<Text> = [
     "{verdict}  {task.id.text} (crew {task.crew.text}, shift {task.shift.text})",
     "      task:    {names.single_spaced(task.description)}",
     "      phrases: {if assessment.found.is_empty() { "none" } else { phrases(assessment.found) }}",
   ]
 
-  for needed in assessment.requirements {
-    if not needed.is_missing() { lines.push("      covered: {covered(needed)}") }
+  lines + permit_lines(assessment)
+}
+
+// The missing types come last, where they stand out.
+fn permit_lines(assessment: Assessment) -> List<Text> {
+  claim every needed in assessment.requirements {
+    any line in result { reports(line, needed) }
   }
 
-  for needed in assessment.requirements {
-    if needed.is_missing() {
-      lines.push("      MISSING: {missing(needed, assessment.found)}")
-    }
+  claim every line in result {
+    any needed in assessment.requirements { reports(line, needed) }
   }
 
-  lines
+  covered = assessment.requirements.filter(needed => not needed.is_missing())
+  missing = assessment.requirements.filter(needed => needed.is_missing())
+  covered.map(needed => covered_line(needed))
+    + missing.map(needed => missing_line(needed, assessment.found))
 }
 
 fn phrases(found: [Hazard]) -> Text { found.map(hazard => "\"{hazard.phrase.text}\"").join(", ") }
 
-fn covered(needed: Requirement) -> Text {
+fn covered_line(needed: Requirement) -> Text {
+  claim result.starts_with("      covered: {needed.permit_type.text}, by ")
+
   // A permit with several entries may cover a task more than once.
   var seen = Set<Text>(), ids = List<Str>()
   for permit in needed.covered_by {
     if seen.add(permit.id.key) { ids.push(permit.id.text) }
   }
 
-  "{needed.permit_type.text}, by {ids.join(", ")}"
+  "      covered: {needed.permit_type.text}, by {ids.join(", ")}"
 }
 
-fn missing(needed: Requirement, found: [Hazard]) -> Text {
+fn missing_line(needed: Requirement, found: [Hazard]) -> Text {
+  claim result.starts_with("      MISSING: {needed.permit_type.text}, for ")
+
   reasons =
     found.filter(hazard => hazard.permit_types.any(named => named.key == needed.permit_type.key))
-  "{needed.permit_type.text}, for {phrases(reasons)}"
+  "      MISSING: {needed.permit_type.text}, for {phrases(reasons)}"
 }
 
 fn summary(assessments: [Assessment]) -> Text {
+  spec passes = assessments.count(assessment => assessment.passes())
+  spec failures = assessments.size - passes
+  claim result.starts_with(
+    "{assessments.size.with_noun("task")}: {passes.with_commas()} passed, {failures.with_commas()} failed"
+  )
+
   failed =
     assessments.filter(assessment => not assessment.passes()).map(failure => failure.task.id.text)
   passed = assessments.size - failed.size
