@@ -34,6 +34,23 @@ fn load<T: Owned>(file: cli.File, parse: fn(Str) -> T fails input.Invalid) -> T 
 }
 
 fn assess_files(options: Options) -> List<Assessment> {
+  // The result is the check of all that was read from the three files, each in its own role.
+  claim if succeeds {
+    any io.read_text(hazards_path, _) returned hazards_text {
+      any io.read_text(tasks_path, _) returned tasks_text {
+        any io.read_text(permits_path, _) returned permits_text {
+          hazards_path == options.hazards.path()
+            and tasks_path == options.tasks.path()
+            and permits_path == options.permits.path()
+            and input.read_hazards(hazards_text) returns hazard_table
+            and input.read_tasks(tasks_text) returns tasks
+            and input.read_permits(permits_text) returns register
+            and result == cross_check.assess_day(tasks, hazard_table, register)
+        }
+      }
+    }
+  }
+
   hazard_table = load(options.hazards, input.read_hazards)
   tasks = load(options.tasks, input.read_tasks)
   register = load(options.permits, input.read_permits)
@@ -52,6 +69,21 @@ fn run(options: Options) -> u8 {
     }
   }
 
+  // The files that were named are checked, once. If one is refused, there's no report.
+  claim assess_files.calls.size == 1
+  claim before assess_files(named) { identical(named, options) }
+  claim if assess_files failed _ { result == 2 and io.write_stdout never called }
+
+  // Otherwise the whole report is printed and the code follows the verdicts, unless output is lost.
+  claim every assess_files(_) returned assessments {
+    if io.write_stdout failed _ {
+      result == 3
+    } else {
+      io.printed() == report.render(assessments).bytes
+        and result == if (every assessment in assessments { assessment.passes() }) { 0 } else { 1 }
+    }
+  }
+
   assessments = assess_files(options) catch e { return stop(:bad_input, e.message) }
   io.write_stdout(report.render(assessments)) catch e {
     return stop(:output_lost, "the report is incomplete: {e.unquoted()}")
@@ -67,6 +99,10 @@ fn run(options: Options) -> u8 {
 }
 
 fn main() -> u8 {
+  // A valid command line is always run, and its exit code is the program's.
+  claim after cli.read<Options>(_, _, _, _, _) returned options { run(options) called }
+  claim every run(_) returned code { result == code }
+
   options = cli.read<Options>("permit-check") catch e { return cli.report(e) }
   run(options)
 }
