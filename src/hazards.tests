@@ -37,6 +37,27 @@ test "case is ignored, in any alphabet" {
   expect finds("iskele kazısı", "İSKELE KAZISI")
 }
 
+test "every letter that has another case matches it" {
+  var unmatched = List<Text>()
+  for code in 0..0x20000 {
+    c = Char.of(u32(code)) else continue
+    if not unicode.is_letter(c) { continue }
+    for word in ["{c}", "x{c}", "x{c}x"] {
+      for other in [
+        unicode.upper(word),
+        unicode.lower(word),
+        word.replace("{c}", "{unicode.title_char(c)}"),
+      ] {
+        if other != word and not (finds(word, other) and finds(other, word)) {
+          unmatched.push(other)
+        }
+      }
+    }
+  }
+
+  expect unmatched == []
+}
+
 test "what's pasted from a document can't hide a phrase" {
   expect finds("confined space", each("con\u{fb01}ned space", "con\u{ad}fined space"))
   expect finds("hot work", "ＨＯＴ　ＷＯＲＫ")
@@ -46,6 +67,12 @@ test "phrases that overlap are all found, once each, in the table's order" {
   phrases: List<Str> = ["height", "work at height", "hot work", "hot", "crane"]
   expect found(phrases, "Hot work at height, then more hot work")
     == ["height", "work at height", "hot work", "hot"]
+}
+
+test "phrases that start at the same word are all found" {
+  phrases: List<Str> = ["hot work", "hot work at height", "hot", "hot work at", "hot works"]
+  expect found(phrases, "hot work at height")
+    == ["hot work", "hot work at height", "hot", "hot work at"]
 }
 
 test "a near miss doesn't hide a later match" {
@@ -66,6 +93,13 @@ test "any phrase is found in a description that quotes it" (
 ) {
   phrase = Phrase.of(typed) else return
   expect found([typed], "{before} {typed} {after}") == [phrase.text]
+}
+
+test "a phrase is found whatever its case, and however its accents were typed" (typed: Text) {
+  phrase = Phrase.of(typed) else return
+  description =
+    each(unicode.upper(typed), unicode.lower(typed), unicode.nfc(typed), unicode.nfd(typed))
+  expect found([typed], description) == [phrase.text]
 }
 
 // These words begin and end with each other, so that near misses are common.
