@@ -1,11 +1,13 @@
 // The table of hazard phrases, and the search for them in a description.
+part whole_words
+
 import unicode
 import extra/multi_search
 import ./names { Name }
 
 // `text` is for showing, and `words` is what's searched for.
 pub type Phrase { pub readonly text: Text, words: Text }
-  claim not @words.is_empty()
+  claim @words.size >= 2 and is_padded(@words)
 
 pub data Hazard { phrase: Phrase, permit_types: List<Name> }
 
@@ -13,6 +15,10 @@ pub data Hazard { phrase: Phrase, permit_types: List<Name> }
 pub type Table { pub readonly hazards: List<Hazard>, searcher: multi_search.Searcher }
   claim are_distinct(@hazards)
   claim searcher_for(@hazards) is some(compiled) and identical(compiled, @searcher)
+
+spec fn is_padded(words: [u8]) -> Bool {
+  words.size > 0 and words[0] == ' ' and words[words.size - 1] == ' '
+}
 
 spec fn are_distinct(hazards: [Hazard]) -> Bool {
   every i, a in hazards {
@@ -232,6 +238,8 @@ fn Table.longest_match(self, text: [u8], from: Int) -> multi_search.Match? {
 // Turns "Hot-Work!" into " hot work ". With a space on both sides of every word, one such text can
 // occur in another only as whole words.
 fn searchable_words(text: Str) -> Text {
+  claim is_padded(result)
+
   // The words are picked out first, or folding would turn "Hilti™" into the one word "hiltitm".
   var words = " "
   for word in unicode.words(fold(blank_between_words(text))) { words.add("{word} ") }
