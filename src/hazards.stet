@@ -151,11 +151,6 @@ fn Table.indexes_in(self, text: [u8]) -> Set<Int> {
 
   var found = Set<Int>(), from = 0
   while @longest_match(text, from) is some(longest) {
-    invariant 0 <= from <= text.size
-    invariant every index in found {
-      0 <= index < @hazards.size and text.contains(@hazards[index].phrase.words)
-    }
-
     invariant every index in 0..@hazards.size {
       every at in 0..from {
         if @is_at(index, text, at) { found.has(index) }

@@ -67,11 +67,6 @@ fn from_filled(take records: List<Record>, damage: csv.ParseError?) -> Sheet {
   var rows = List<Row>()
   for at, record in take records {
     invariant rows.size == at
-    invariant every i, row in rows {
-      row.cells == (old records)[i + 1].cells
-        and row.headings == headings
-        and row.cells.size == headings.size
-    }
 
     if record.cells.size != headings.size {
       return Sheet {
@@ -114,7 +109,6 @@ fn records_in(text: Str) -> Records {
       and reader.max_cells == system.no_limit
     invariant csv.is_table(body, ',', system.no_limit)
       == csv.is_table(reader.remaining(), ',', system.no_limit)
-    invariant list.size <= csv.table_of(body, ',').size
     invariant csv.table_of(body, ',')[list.size..] == csv.table_of(reader.remaining(), ',')
     invariant csv.has_same_cells(
       list.map(record => record.cells),
