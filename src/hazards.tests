@@ -39,7 +39,7 @@ test "case is ignored, in any alphabet" {
 
 test "every letter that has another case matches it" {
   var unmatched = List<Text>()
-  for code in 0..0x20000 {
+  for code in 0..=0x10ffff {
     c = Char.of(u32(code)) else continue
     if not unicode.is_letter(c) { continue }
     for word in ["{c}", "x{c}", "x{c}x"] {
