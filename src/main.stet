@@ -100,6 +100,7 @@ fn run(options: Options) -> u8 {
 
 fn main() -> u8 {
   // A valid command line is always run, and its exit code is the program's.
+  claim cli.read<Options>(_, _, _, _, _) called
   claim after cli.read<Options>(_, _, _, _, _) returned options { run(options) called }
   claim every run(_) returned code { result == code }
 

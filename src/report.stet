@@ -41,7 +41,8 @@ fn report_lines(assessments: [Assessment]) -> List<Text> {
 
 fn task_lines(assessment: Assessment) -> List<Text> {
   // The block begins with the task's own verdict, and no other line can be taken for one.
-  spec who = "{assessment.task.id.text} (crew {assessment.task.crew.text}, shift {assessment.task.shift.text})"
+  spec own = assessment.task
+  spec who = "{own.id.text} (crew {own.crew.text}, shift {own.shift.text})"
   claim result.size > 0
     and result[0] == if assessment.passes() { "PASS  {who}" } else { "FAIL  {who}" }
   claim every line in result[1..] { line.starts_with("      ") }
@@ -109,9 +110,8 @@ fn missing_line(needed: Requirement, found: [Hazard]) -> Text {
 fn summary(assessments: [Assessment]) -> Text {
   spec passes = assessments.count(assessment => assessment.passes())
   spec failures = assessments.size - passes
-  claim result.starts_with(
-    "{assessments.size.with_noun("task")}: {passes.with_commas()} passed, {failures.with_commas()} failed"
-  )
+  spec totals = "{passes.with_commas()} passed, {failures.with_commas()} failed"
+  claim result.starts_with("{assessments.size.with_noun("task")}: {totals}")
 
   failed =
     assessments.filter(assessment => not assessment.passes()).map(failure => failure.task.id.text)
