@@ -24,7 +24,7 @@
 - Invisible characters in a phrase or a description are ignored, except that a zero-width space
   separates words. Ligatures and full-width letters match their plain forms, and Turkish İ and ı
   match i.
-- Invisible characters don't count in a name or a permit's id, and a cell with nothing else is blank.
+- Invisible characters don't count in a name or an id, and a cell with nothing else is blank.
 - Negation isn't understood: "no hot work" requires a hot work permit.
 - A phrase that's listed more than once requires all the types that it's listed with.
 - A phrase with a comma, a line break or another script's comma or semicolon is refused, since it's

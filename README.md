@@ -36,16 +36,36 @@ in each file, apart from case and extra spaces.
 
 ## What's proved, and what's only tested
 
-Proved, for the phrases that were found and the rows that were read:
-- A task passes exactly when each required type has a permit that names its crew and includes its
-  shift.
-- Every required type is worked out, and is marked missing exactly when no such permit exists.
-- A permit that's counted for a task was issued, for that type, crew and shift. No permit counts as
-  two types.
-- Every task that's handed to the check gets a verdict, and it ends with exit code 0 only if every
-  verdict is a pass.
+The proofs run from the text of the three files to the printed report and the exit code:
+- **Reading.** Unless a file is refused, it's valid CSV, and every row of it that isn't blank is
+  read, with each value taken from its own column. Nothing else is read in.
+- **The table.** A phrase keeps all the types that it's listed with, and gets no others.
+- **The search.** A phrase is found exactly when its words are among the description's, side by side
+  and in order, even where it overlaps another.
+- **The verdict.** Every task gets one. It passes exactly when each type that its phrases require
+  has a permit that names its crew and includes its shift.
+- **The permits.** One that's counted for a task was issued, for that type, crew and shift. No
+  permit counts as two types.
+- **The report.** Each task is printed once, in order, under its own verdict. Each required type has
+  a line, which says MISSING exactly when no permit covers it. The summary's counts are right.
+- **The exit code.** Once the arguments are accepted, it's 2 with no report if a file is refused,
+  and 3 if the report couldn't be written. Otherwise it's 0 if every task passes, and 1 if not.
 
-Only tested: reading the files and handing their rows to the check, ignoring case and spacing in
-names, finding the phrases and the types that the table gives them, the text of the report, and the
-other exit codes. The search and the whole command are each compared with a simple model on
-generated input, and one test runs 10,000 phrases, tasks and permits.
+The proofs take these as given, so they're only tested:
+- How a text is cut into words, and how case, accents and invisible characters are treated. Case is
+  tried for every letter in Unicode.
+- Which names count as the same, which cells are blank, and how a list is split at `;`.
+
+These are only tested too:
+- That a valid file is accepted, and which problem and line are reported for one that isn't. So is
+  refusing a repeated heading, or a phrase that looks like a list.
+- The rest of the report: the description, the phrases and their order, the phrases after "for", the
+  permits after "by", and the failed tasks in the summary.
+- Reading the arguments, speed, and that the program ends without a panic. The proofs say nothing
+  about a run that doesn't.
+
+The search, the three readers and the whole command's output are each compared with a simple model
+on generated input. One script runs 10,000 phrases, tasks and permits.
+
+The proofs rely on the claims of Stet's libraries. The one for searching checks its tables on every
+run, as it builds them.
