@@ -100,6 +100,23 @@ test "each problem in a row is explained, with its file and line" with scenarios
   })
 }
 
+// A spreadsheet adds a blank heading over a cell that a comma split off, or beside a merged one.
+test "text with no heading is refused, and isn't left out of the check" with scenarios {
+  (file, text, stray) = each(
+    (
+      "tasks.csv",
+      "id,crew,shift,description,\nT1,Delta,day,Sweep, then hot work\n",
+      "then hot work",
+    ),
+    ("hazards.csv", "phrase,requires,,notes\nhot work,Hot,Fire Watch,\n", "Fire Watch"),
+  )
+  with_site(() => {
+    write_file(file, text)
+    expect run_command(all_files)
+      == refusal("{file}, line 2: \"{stray}\" has no heading, so it wouldn't be checked")
+  })
+}
+
 test "the help gives each file's columns, and all three files are needed" with scenarios {
   with_site(() => {
     expect run_command("--help").stdout.contains("id, crew, shift, description")
