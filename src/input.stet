@@ -89,6 +89,10 @@ fn read_entries(text: Str) -> List<Hazard> {
       }
   }
 
+  claim if succeeds {
+    every row in Sheet.of(text).rows { row.has_no_stray_text() }
+  }
+
   sheet = open(text, hazard_columns)
   entries = sheet.rows.flat_map(row => hazards_in(row))
   refuse_damage(sheet)
@@ -103,6 +107,10 @@ pub fn read_tasks(text: Str) -> List<Task> {
       and every at, row in Sheet.of(text).rows { is_task_of(row, result[at]) }
   }
 
+  claim if succeeds {
+    every row in Sheet.of(text).rows { row.has_no_stray_text() }
+  }
+
   sheet = open(text, task_columns)
   tasks = sheet.rows.map(row => task_in(row))
   refuse_damage(sheet)
@@ -115,6 +123,10 @@ pub fn read_permits(text: Str) -> Register {
     Sheet.of(text).is_all_of(text)
       and result.permits.size == Sheet.of(text).rows.size
       and every at, row in Sheet.of(text).rows { is_permit_of(row, result.permits[at]) }
+  }
+
+  claim if succeeds {
+    every row in Sheet.of(text).rows { row.has_no_stray_text() }
   }
 
   sheet = open(text, permit_columns)

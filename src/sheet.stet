@@ -19,6 +19,16 @@ pub spec fn Sheet.is_all_of(self, text: Str) -> Bool {
   is_csv(text) and if csv.rows(text, ',') returns written { @has_rows(without_blanks(written)) }
 }
 
+// True if all of the row's text is under a heading, or else to the left of them all, as a row
+// number is.
+pub spec fn Row.has_no_stray_text(self) -> Bool {
+  every at, heading in @headings {
+    if names.is_blank(heading) and any earlier in @headings[..at] { not names.is_blank(earlier) } {
+      @cells.get(at) is some(typed) and names.is_blank(typed)
+    }
+  }
+}
+
 spec fn is_csv(text: Str) -> Bool {
   csv.is_table(csv.without_bom(text, true), ',', system.no_limit)
 }
