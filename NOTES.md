@@ -30,6 +30,8 @@
 - A phrase with a comma, a line break or another script's comma or semicolon is refused, since it's
   likely to be a mistyped list. So is a phrase with no words, and a hazard table with no phrases.
 - A blank cell in a needed column is refused, and never means "all". A wholly blank row is ignored.
+- Text in a column with no heading is refused, unless it's to the left of all the headings, as row
+  numbers are.
 - A task has one crew and one shift. For more, repeat its row, and each is judged and counted alone.
 - A permit covers each of its crews on each of its shifts, for any number of tasks. It may have
   several rows, each of which stands alone, but it's refused if they give it different types.

@@ -21,7 +21,7 @@ and 3 if the report couldn't be written.
 ## The files
 
 Each is CSV in UTF-8, with headings in its first row. Columns may be in any order, and extra ones
-are ignored. A column in **bold** may hold a list, with `;` between its items.
+are ignored if they have a heading. A column in **bold** may hold a list, with `;` between its items.
 
 | File | Columns | Example row |
 |-|-|-|

@@ -14,6 +14,7 @@ pub data Invalid { line: Int?, problem: Problem }
 pub type Problem =
   | bad_csv(csv.ErrorKind)
   | no_column(Text)
+  | stray_text(Text)
   | blank(column: Text)
   | several_names(column: Text)
   | phrase_without_words(Text)
@@ -26,6 +27,7 @@ pub fn Problem.message(self) -> Text {
   match self {
     :bad_csv(kind) => "{kind.message()}"
     :no_column(column) => "there's no \"{column}\" column"
+    :stray_text(typed) => "\"{typed}\" has no heading, so it wouldn't be checked"
     :blank(column) => "\"{column}\" is blank"
     :several_names(column) => "\"{column}\" takes one name, not a list"
     :phrase_without_words(phrase) => "the phrase \"{phrase}\" has no words"
@@ -156,13 +158,17 @@ fn hazards_in(row: Row) -> List<Hazard> {
       }
   }
 
+  claim if succeeds { row.has_no_stray_text() }
+
+  refuse_stray_text(row)
   permit_types = name_list(row, "requires")
   items(row, "phrase").map(typed => Hazard { phrase: phrase(row, typed), permit_types })
 }
 
 fn task_in(row: Row) -> Task {
-  claim if succeeds { is_task_of(row, result) }
+  claim if succeeds { is_task_of(row, result) and row.has_no_stray_text() }
 
+  refuse_stray_text(row)
   Task {
     id: one_name(row, "id"),
     crew: one_name(row, "crew"),
@@ -172,8 +178,9 @@ fn task_in(row: Row) -> Task {
 }
 
 fn permit_in(row: Row) -> Permit {
-  claim if succeeds { is_permit_of(row, result) }
+  claim if succeeds { is_permit_of(row, result) and row.has_no_stray_text() }
 
+  refuse_stray_text(row)
   Permit {
     id: one_name(row, "id"),
     permit_type: one_name(row, "type"),
@@ -194,6 +201,11 @@ fn open(text: Str, columns: [Text]) -> Sheet {
 // This is called once the rows are read, since a problem in one of them is earlier in the file.
 fn refuse_damage(sheet: Sheet) {
   if sheet.damage is some(error) { fail bad_csv(error) }
+}
+
+// Such text is often the rest of the cell before it, which a comma split off.
+fn refuse_stray_text(row: Row) {
+  if row.stray_text() is some(typed) { fail bad_row(row, :stray_text(unicode.trim(typed))) }
 }
 
 fn bad_csv(error: csv.ParseError) -> Invalid {

@@ -96,6 +96,15 @@ test "a stray comma or quote can't hide part of a description" {
   expect task_problem("T1,A,day,\"Sweep\nT2,A,day,Weld\n") == (2, :bad_csv(:unclosed_quote))
 }
 
+test "a column with no heading is ignored if it's blank, or to the left of all the headings" {
+  text = ",,id,type,,crews,shifts,\n1,x,P1,Hot, ,A,day,\n"
+  expect read_permits(text).permits == [permit("P1", "Hot", ["A"], ["day"])]
+  expect read_permits("{text}2,x,P2,Hot,{each("night,A,day,", ",A,day,night")}\n") fails Invalid {
+    line: 3,
+    problem: :stray_text("night"),
+  }
+}
+
 test "the problem that's reported is the first in the file" {
   expect task_problem("T1,,day,Weld\nT2,A,day{each("", ",\"Weld")}") == (2, :blank("crew"))
   expect task_problem("T1,A,day\nT2,,day,Weld\n\"") == (2, :bad_csv(:wrong_cell_count))

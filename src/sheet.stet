@@ -103,6 +103,19 @@ pub fn Row.get(self, heading: Str) -> Str? {
   @cells[at]
 }
 
+// Returns the first text that's under a blank heading, apart from any that's to the left of all the
+// headings.
+pub fn Row.stray_text(self) -> Str? {
+  claim (result is none) == @has_no_stray_text()
+
+  first = try @headings.find_where(heading => not names.is_blank(heading))
+  for at in first..@headings.size {
+    if names.is_blank(@headings[at]) and not names.is_blank(@cells[at]) { return @cells[at] }
+  }
+
+  none
+}
+
 fn records_in(text: Str) -> Records {
   spec body = csv.without_bom(text, true)
   claim (result.damage is none) == is_csv(text)
