@@ -117,6 +117,15 @@ test "text with no heading is refused, and isn't left out of the check" with sce
   })
 }
 
+test "a second list in the same file isn't read by the first one's headings" with scenarios {
+  with_site(() => {
+    second_list = "\u{feff}id,description,crew,shift\nT2,Hot work,Delta,night\n"
+    write_file("tasks.csv", "{task_headings}T1,Alpha,day,Sweep\n{second_list}")
+    expect run_command(all_files)
+      == refusal("tasks.csv, line 3: the headings are repeated here, but a file has only one list")
+  })
+}
+
 test "the help gives each file's columns, and all three files are needed" with scenarios {
   with_site(() => {
     expect run_command("--help").stdout.contains("id, crew, shift, description")
