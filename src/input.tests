@@ -152,17 +152,19 @@ fn filled_rows(text: Str) -> List<Text> {
 // What a generated row may have in a cell. Each name in it ends with the row's number.
 type Filling = one | two | padded | multi_line | empty | only_separator
 
-// `cut_short` and `overlong` have the wrong number of cells.
+// `cut_short` and `overlong` have the wrong number of cells. `headings_again` begins another file
+// that was joined to this one.
 type Shape =
   | plain
   | blank(cell_count: u8)
   | cut_short
   | overlong
   | stray_quote
+  | headings_again(shift: u8, is_upper: Bool, has_bom: Bool)
   | odd_cell(column: u8, Filling)
 
 // A generated row, with the line that it starts on, and a filling for each of `all_headings`.
-data Written { number: Int, line: Int, fillings: List<Filling>, is_valid_csv: Bool }
+data Written { number: Int, line: Int, fillings: List<Filling>, is_well_formed: Bool }
 
 fn Filling.typed(self, number: Int) -> Text {
   match self {
@@ -188,13 +190,19 @@ fn write_rows(shapes: [Shape], rotation: u8, ending: Str) -> (Text, List<Written
 
     var fillings = List.filled(headings.size, Filling.one)
     if shape is :odd_cell(column, filling) { fillings[column % headings.size] = filling }
-    is_valid_csv = shape is :plain | :odd_cell(_, _)
-    rows.push(Written { number, line: text.count("\n") + 1, fillings, is_valid_csv })
+    is_well_formed = shape is :plain | :odd_cell(_, _)
+    rows.push(Written { number, line: text.count("\n") + 1, fillings, is_well_formed })
 
     var cells = order.map(at => fillings[at].typed(number))
     if shape is :cut_short { cells.remove(0) }
     if shape is :overlong { cells.push("weld") }
     if shape is :stray_quote { cells[1].add("\"") }
+    if shape is :headings_again(shift, is_upper, has_bom) {
+      cells = order.map(at => copy headings[(at + shift) % headings.size])
+      if is_upper { cells = cells.map(heading => " {heading.upper_ascii()}") }
+      if has_bom { text.add("\u{feff}") }
+    }
+
     text.add("{cells.join(",")}{ending}")
   }
 
@@ -216,7 +224,7 @@ fn Written.listed(self, column: Str) -> List<Text> {
 
 // Each of `singles` needs exactly one name, and each of `lists` at least one.
 fn Written.has_names(self, singles: [Str], lists: [Str]) -> Bool {
-  @is_valid_csv
+  @is_well_formed
     and singles.all(column => @listed(column).size == 1)
     and lists.all(column => not @listed(column).is_empty())
 }
