@@ -24,7 +24,7 @@
 - Invisible characters in a phrase or a description are ignored, except that a zero-width space
   separates words. Ligatures and full-width letters match their plain forms, and Turkish İ and ı
   match i.
-- Invisible characters don't count in a name or an id, and a cell with nothing else is blank.
+- Invisible characters don't count in a name, an id or a heading, and a cell with nothing else is blank.
 - Negation isn't understood: "no hot work" requires a hot work permit.
 - A phrase that's listed more than once requires all the types that it's listed with.
 - A phrase with a comma, a line break or another script's comma or semicolon is refused, since it's
@@ -32,6 +32,8 @@
 - A blank cell in a needed column is refused, and never means "all". A wholly blank row is ignored.
 - Text in a column with no heading is refused, unless it's to the left of all the headings, as row
   numbers are.
+- A row that has all the needed headings again is refused, so two files can't simply be joined. So
+  are two columns with the same heading, even extra ones.
 - A task has one crew and one shift. For more, repeat its row, and each is judged and counted alone.
 - A permit covers each of its crews on each of its shifts, for any number of tasks. It may have
   several rows, each of which stands alone, but it's refused if they give it different types.

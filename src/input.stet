@@ -14,6 +14,7 @@ pub data Invalid { line: Int?, problem: Problem }
 pub type Problem =
   | bad_csv(csv.ErrorKind)
   | no_column(Text)
+  | headings_again
   | stray_text(Text)
   | blank(column: Text)
   | several_names(column: Text)
@@ -27,6 +28,7 @@ pub fn Problem.message(self) -> Text {
   match self {
     :bad_csv(kind) => "{kind.message()}"
     :no_column(column) => "there's no \"{column}\" column"
+    :headings_again => "the headings are repeated here, but a file has only one list"
     :stray_text(typed) => "\"{typed}\" has no heading, so it wouldn't be checked"
     :blank(column) => "\"{column}\" is blank"
     :several_names(column) => "\"{column}\" takes one name, not a list"
@@ -160,7 +162,7 @@ fn hazards_in(row: Row) -> List<Hazard> {
 
   claim if succeeds { row.has_no_stray_text() }
 
-  refuse_stray_text(row)
+  refuse_misplaced(row, hazard_columns)
   permit_types = name_list(row, "requires")
   items(row, "phrase").map(typed => Hazard { phrase: phrase(row, typed), permit_types })
 }
@@ -168,7 +170,7 @@ fn hazards_in(row: Row) -> List<Hazard> {
 fn task_in(row: Row) -> Task {
   claim if succeeds { is_task_of(row, result) and row.has_no_stray_text() }
 
-  refuse_stray_text(row)
+  refuse_misplaced(row, task_columns)
   Task {
     id: one_name(row, "id"),
     crew: one_name(row, "crew"),
@@ -180,7 +182,7 @@ fn task_in(row: Row) -> Task {
 fn permit_in(row: Row) -> Permit {
   claim if succeeds { is_permit_of(row, result) and row.has_no_stray_text() }
 
-  refuse_stray_text(row)
+  refuse_misplaced(row, permit_columns)
   Permit {
     id: one_name(row, "id"),
     permit_type: one_name(row, "type"),
@@ -203,8 +205,12 @@ fn refuse_damage(sheet: Sheet) {
   if sheet.damage is some(error) { fail bad_csv(error) }
 }
 
-// Such text is often the rest of the cell before it, which a comma split off.
-fn refuse_stray_text(row: Row) {
+// Fails if the row shows that the headings don't describe the file.
+fn refuse_misplaced(row: Row, columns: [Text]) {
+  // The rows below it may have their columns in another order.
+  if row.spells_out(columns) { fail bad_row(row, :headings_again) }
+
+  // Such text is often the rest of the cell before it, which a comma split off.
   if row.stray_text() is some(typed) { fail bad_row(row, :stray_text(unicode.trim(typed))) }
 }
 

@@ -105,6 +105,18 @@ test "a column with no heading is ignored if it's blank, or to the left of all t
   }
 }
 
+test "a row isn't taken for headings because it has some of their words" {
+  expect read_tasks("{task_headings}T1,Crew,Shift,Description\n").size == 1
+}
+
+test "an invisible character can't hide a heading" {
+  expect read_tasks("id,crew,shift,description\u{200b}\nT1,A,day,Weld\n").size == 1
+  expect read_tasks("id,crew,shift,description,description\u{200b}\n") fails Invalid {
+    problem: :bad_csv(:duplicate_column),
+    ..,
+  }
+}
+
 test "the problem that's reported is the first in the file" {
   expect task_problem("T1,,day,Weld\nT2,A,day{each("", ",\"Weld")}") == (2, :blank("crew"))
   expect task_problem("T1,A,day\nT2,,day,Weld\n\"") == (2, :bad_csv(:wrong_cell_count))

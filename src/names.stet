@@ -5,13 +5,15 @@ import unicode
 // `text` is for showing. Two names are the same if they have the same `key`.
 pub type Name { pub readonly text: Text, pub readonly key: Text }
 
-// Returns none if `typed` is blank. Punctuation counts, so that crew "1-2" is never taken for crew
-// "1.2" or crew "12". Invisible characters don't, or one permit could be listed as two that look
-// alike.
+// Returns none if `typed` is blank.
 pub fn Name.of(typed: Str) -> Name? {
   if is_blank(typed) { return none }
-  Name { key: unicode.name_key(single_spaced(visible(typed))), text: single_spaced(typed) }
+  Name { key: key_of(typed), text: single_spaced(typed) }
 }
+
+// Punctuation counts, so that crew "1-2" is never taken for crew "1.2" or crew "12". Invisible
+// characters don't, or one permit could be listed as two that look alike.
+pub fn key_of(typed: Str) -> Text { unicode.name_key(single_spaced(visible(typed))) }
 
 // Returns whether the text has only whitespace and invisible characters.
 pub fn is_blank(typed: Str) -> Bool {

@@ -1,14 +1,13 @@
 // Splits CSV text into its headings and rows.
 import csv
 import system
-import unicode
 import ./names
 
 // `line` is the line of the file on which the row starts.
 pub data Row { line: Size, headings: Frozen<List<Text>>, cells: List<Text> }
 
 // If the text has `damage`, `rows` has those that come before it, so that a reader can report the
-// first problem in the file. Headings are in lower case.
+// first problem in the file. Headings are kept as their `names.key_of`.
 pub data Sheet { headings: List<Text>, rows: List<Row>, damage: csv.ParseError? }
 
 data Record { line: Size, cells: List<Text> }
@@ -39,7 +38,7 @@ spec fn without_blanks(written: [List<Text>]) -> [List<Text>] {
 
 spec fn Sheet.has_rows(self, filled: [List<Text>]) -> Bool {
   if filled.is_empty() { return @headings.is_empty() and @rows.is_empty() }
-  @headings == filled[0].map(typed => unicode.name_key(typed))
+  @headings == filled[0].map(typed => names.key_of(typed))
     and @rows.map(row => row.cells) == filled[1..]
     and every row in @rows {
       row.headings == @headings and row.cells.size == @headings.size
@@ -116,6 +115,11 @@ pub fn Row.stray_text(self) -> Str? {
   none
 }
 
+// Returns whether the row's cells include all of these headings, in any order.
+pub fn Row.spells_out(self, headings: [Text]) -> Bool {
+  headings.all(heading => @cells.any(typed => names.key_of(typed) == heading))
+}
+
 fn records_in(text: Str) -> Records {
   spec body = csv.without_bom(text, true)
   claim (result.damage is none) == is_csv(text)
@@ -146,9 +150,9 @@ fn records_in(text: Str) -> Records {
 
 // Any number of columns may have no heading, but no other heading may be repeated.
 fn headings_in(record: Record) -> List<Text> {
-  claim if succeeds { result == record.cells.map(typed => unicode.name_key(typed)) }
+  claim if succeeds { result == record.cells.map(typed => names.key_of(typed)) }
 
-  headings = record.cells.map(typed => unicode.name_key(typed))
+  headings = record.cells.map(typed => names.key_of(typed))
   var seen = Set<Text>()
   for heading in headings {
     if not heading.is_empty() and not seen.add(heading) {
