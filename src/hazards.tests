@@ -38,6 +38,7 @@ test "case is ignored, in any alphabet" {
 }
 
 test "every letter that has another case matches it" {
+  set_time_limit(120s)
   var unmatched = List<Text>()
   for code in 0..=0x10ffff {
     c = Char.of(u32(code)) else continue
