@@ -64,6 +64,16 @@ test "what's pasted from a document can't hide a phrase" {
   expect finds("hot work", "ＨＯＴ　ＷＯＲＫ")
 }
 
+test "a phrase is found in a sentence that's written without spaces" {
+  expect finds("动火作业", "在三楼进行动火作业")
+  expect finds("溶接", "3階で溶接を行う")
+  expect finds("ガス", each("プロパンガスボンベ", "ﾌﾟﾛﾊﾟﾝｶﾞｽﾎﾞﾝﾍﾞ"))
+  expect finds("งานเชื่อม", "ทำงานเชื่อมที่ชั้นสาม")
+  expect finds("hot work", "三楼hot work作业")
+  expect not finds("动火作业", "动火前作业")
+  expect not finds("カス", "ガス")
+}
+
 test "phrases that overlap are all found, once each, in the table's order" {
   phrases: List<Str> = ["height", "work at height", "hot work", "hot", "crane"]
   expect found(phrases, "Hot work at height, then more hot work")
