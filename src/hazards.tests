@@ -1,3 +1,4 @@
+import extra/ucd/breaks
 import ./helpers { hazard }
 
 fn table_of(entries: [Hazard]) -> Table { Table.of(entries) else panic("the table is small") }
@@ -72,6 +73,31 @@ test "a phrase is found in a sentence that's written without spaces" {
   expect finds("hot work", "三楼hot work作业")
   expect not finds("动火作业", "动火前作业")
   expect not finds("カス", "ガス")
+}
+
+test "a letter joins a word exactly when Unicode's own rules for words say so" {
+  set_time_limit(120s)
+  hazard_table = table_of([hazard("weld", ["Hot"])])
+  var wrong = List<Char>()
+  for code in 0..=0x10ffff {
+    c = Char.of(u32(code)) else continue
+    if not unicode.is_letter(c) or unicode.is_default_ignorable(c) { continue }
+    if unicode.nfkd("{c}") != "{c}" { continue }  // It stands for other characters.
+
+    joins = breaks.split_word_bounds("weld{c}").count() == 1
+    if joins {
+      // Modifier letters are left open, since some are typed as punctuation.
+      if unicode.category(c) is :modifier_letter { continue }
+      if ["{c}weld", "weld{c}"].any(word => not hazard_table.find_in(word).is_empty()) {
+        wrong.push(c)
+      }
+    } else if hazard_table.find_in("{c}weld{c}").is_empty()
+        or not searchable_words("{c}{c}").contains(searchable_words("{c}")) {
+      wrong.push(c)
+    }
+  }
+
+  expect (wrong.size, wrong.first_items(5)) == (0, [])
 }
 
 test "phrases that overlap are all found, once each, in the table's order" {
