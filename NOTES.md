@@ -20,7 +20,9 @@
 
 ## Other rules
 - A word is a run of letters and digits, with their accents. Accents count, so "cafe" doesn't match
-  "café". Text in a script that's written without spaces is split only at its punctuation.
+  "café".
+- In a script that's written without spaces, such as Chinese, Japanese or Thai, each letter counts as
+  a word. So a phrase is found anywhere in such a sentence, even inside a longer word.
 - Invisible characters in a phrase or a description are ignored, except that a zero-width space
   separates words. Ligatures and full-width letters match their plain forms, and Turkish İ and ı
   match i.

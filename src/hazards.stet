@@ -235,26 +235,66 @@ fn Table.longest_match(self, text: [u8], from: Int) -> multi_search.Match? {
 fn searchable_words(text: Str) -> Text {
   claim is_padded(result)
 
-  // The words are picked out first, or folding would turn "Hilti™" into the one word "hiltitm".
+  // Symbols go first, or folding would turn "Hilti™" into the one word "hiltitm".
   var words = " "
-  for word in unicode.words(fold(blank_between_words(text))) { words.add("{word} ") }
+  for word in unicode.words(space_out(fold(blank_symbols(text)))) { words.add("{word} ") }
   words
 }
 
 const zero_width_space: Char = '\u{200b}'
 
-// Replaces everything but letters, digits and their accents with spaces. Invisible characters, such
-// as a soft hyphen, are dropped, so that they can't hide a word.
-fn blank_between_words(text: Str) -> Text {
-  var blanked = "", in_word = false
+// Replaces everything but letters, digits and accents with spaces. Invisible characters, such as a
+// soft hyphen, are dropped, so that they can't hide a word.
+fn blank_symbols(text: Str) -> Text {
+  var blanked = ""
   for c in text.chars {
     if unicode.is_default_ignorable(c) and c != zero_width_space { continue }
-    is_accent = unicode.category(c) is :nonspacing_mark | :spacing_mark
-    in_word = unicode.is_letter(c) or unicode.is_digit(c) or (in_word and is_accent)
-    blanked.push_char(if in_word { c } else { ' ' })
+    blanked.push_char(if role(c) is :gap { ' ' } else { c })
   }
 
   blanked
+}
+
+// Returns the words of a folded text, with only spaces between them. An accent stays with the
+// character before it.
+fn space_out(folded: Str) -> Text {
+  var spaced = "", previous = Role.gap
+  for c in folded.chars {
+    current = role(c)
+    if current is not :accent {
+      if current is not :joining or previous is not :joining { spaced.push(' ') }
+      previous = current
+    }
+
+    if previous is not :gap { spaced.push_char(c) }
+  }
+
+  spaced
+}
+
+// A run of `joining` characters is one word, but each `lone` one is a word by itself.
+type Role = joining | lone | accent | gap
+
+fn role(c: Char) -> Role {
+  if unicode.is_letter(c) {
+    return if is_written_without_spaces(c) { :lone } else { :joining }
+  }
+
+  match unicode.category(c) {
+    :decimal_number => :joining
+    :nonspacing_mark | :spacing_mark => :accent
+    else => :gap
+  }
+}
+
+// Nothing shows where a word ends in these scripts, so a phrase has to be found anywhere.
+fn is_written_without_spaces(letter: Char) -> Bool {
+  match unicode.script(letter) {
+    :han | :hiragana | :katakana | :thai | :lao | :khmer | :myanmar => true
+    :tai_le | :new_tai_lue | :tai_tham | :tai_viet | :ahom => true
+    :tangut | :nushu | :khitan_small_script => true
+    else => letter is 'ー' | '〆' | '〱'..='〵'  // Japanese scripts share these.
+  }
 }
 
 // Removes differences of case and of how a letter was typed. Turkish pairs İ with i and I with ı,
