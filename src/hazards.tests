@@ -65,6 +65,17 @@ test "what's pasted from a document can't hide a phrase" {
   expect finds("hot work", "ＨＯＴ　ＷＯＲＫ")
 }
 
+test "it doesn't matter which apostrophe was typed" {
+  apostrophe = each("'", "’", "\u{2bc}", "\u{2bb}", "\u{2b9}")
+  expect finds("weld", "the weld{apostrophe}s root")
+  expect finds("échafaudage", "monter l{apostrophe}échafaudage")
+  expect finds("з'єднання", "з{apostrophe}єднання труб")
+}
+
+test "an Arabic word is found however far it's stretched" {
+  expect finds("لحام", "لح\u{640}\u{640}ام")
+}
+
 test "a phrase is found in a sentence that's written without spaces" {
   expect finds("动火作业", "在三楼进行动火作业")
   expect finds("溶接", "3階で溶接を行う")
