@@ -111,6 +111,26 @@ test "a letter joins a word exactly when Unicode's own rules for words say so" {
   expect (wrong.size, wrong.first_items(5)) == (0, [])
 }
 
+test "nothing hides the word beside it, but a digit, an accent or a letter of some alphabet" {
+  set_time_limit(120s)
+  hazard_table = table_of([hazard("weld", ["Hot"])])
+  var hiding = List<Char>()
+  for code in 0..=0x10ffff {
+    c = Char.of(u32(code)) else continue
+    if unicode.category(c) is :unassigned | :private_use { continue }
+    if unicode.nfkd("{c}").chars.any(part => is_part_of_a_word(part)) { continue }
+    if hazard_table.find_in("{c}weld{c}").is_empty() { hiding.push(c) }
+  }
+
+  expect hiding == []
+}
+
+fn is_part_of_a_word(c: Char) -> Bool {
+  unicode.is_digit(c)
+    or unicode.category(c) is :nonspacing_mark | :spacing_mark | :other_letter
+    or (unicode.is_letter(c) and unicode.script(c) is not :common)
+}
+
 test "phrases that overlap are all found, once each, in the table's order" {
   phrases: List<Str> = ["height", "work at height", "hot work", "hot", "crane"]
   expect found(phrases, "Hot work at height, then more hot work")
