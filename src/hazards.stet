@@ -242,6 +242,7 @@ fn searchable_words(text: Str) -> Text {
 }
 
 const zero_width_space: Char = '\u{200b}'
+const tatweel: Char = '\u{640}'  // This only stretches an Arabic word.
 
 // Replaces everything but letters, digits and accents with spaces. Invisible characters, such as a
 // soft hyphen, are dropped, so that they can't hide a word.
@@ -249,7 +250,7 @@ fn blank_symbols(text: Str) -> Text {
   var blanked = ""
   for c in text.chars {
     if unicode.is_default_ignorable(c) and c != zero_width_space { continue }
-    blanked.push_char(if role(c) is :gap { ' ' } else { c })
+    blanked.push_char(if unicode.is_letter(c) or role(c) is not :gap { c } else { ' ' })
   }
 
   blanked
@@ -260,6 +261,7 @@ fn blank_symbols(text: Str) -> Text {
 fn space_out(folded: Str) -> Text {
   var spaced = "", previous = Role.gap
   for c in folded.chars {
+    if c == tatweel { continue }
     current = role(c)
     if current is not :accent {
       if current is not :joining or previous is not :joining { spaced.push(' ') }
@@ -276,11 +278,12 @@ fn space_out(folded: Str) -> Text {
 type Role = joining | lone | accent | gap
 
 fn role(c: Char) -> Role {
-  if unicode.is_letter(c) {
-    return if is_written_without_spaces(c) { :lone } else { :joining }
-  }
-
+  if unicode.is_letter(c) and is_written_without_spaces(c) { return :lone }
   match unicode.category(c) {
+    // Unicode calls these letters, but they're typed as apostrophes, primes and the like.
+    :modifier_letter if unicode.script(c) is :common => :gap
+    :uppercase_letter | :lowercase_letter | :titlecase_letter => :joining
+    :modifier_letter | :other_letter => :joining
     :decimal_number => :joining
     :nonspacing_mark | :spacing_mark => :accent
     else => :gap
