@@ -65,6 +65,18 @@ test "what's pasted from a document can't hide a phrase" {
   expect finds("hot work", "ＨＯＴ　ＷＯＲＫ")
 }
 
+test "a formula, a numeral or a ligature matches its plain spelling" {
+  (plain, typeset) = each(
+    ("H2S", "H₂S"),
+    ("CO2", "CO₂"),
+    ("class IV laser", "class Ⅳ laser"),
+    ("manoeuvre", "MANŒUVRE"),
+    ("anaerobic", "anærobic"),
+  )
+  expect finds(plain, typeset) and finds(typeset, plain)
+  expect not finds("CO", "CO₂")
+}
+
 test "it doesn't matter which apostrophe was typed" {
   apostrophe = each("'", "’", "\u{2bc}", "\u{2bb}", "\u{2b9}")
   expect finds("weld", "the weld{apostrophe}s root")
