@@ -143,6 +143,19 @@ fn is_part_of_a_word(c: Char) -> Bool {
     or (unicode.is_letter(c) and unicode.script(c) is not :common)
 }
 
+test "every other form of a letter, a numeral or a subscript matches the plain one" {
+  set_time_limit(120s)
+  var unmatched = List<Char>()
+  for code in 0..=0x10ffff {
+    c = Char.of(u32(code)) else continue
+    is_numeral = unicode.is_digit(c) or unicode.category(c) is :letter_number or c is '₀'..='₉'
+    if not unicode.is_letter(c) and not is_numeral { continue }
+    if searchable_words("x{c}x") != searchable_words(unicode.nfkd("x{c}x")) { unmatched.push(c) }
+  }
+
+  expect unmatched == []
+}
+
 test "phrases that overlap are all found, once each, in the table's order" {
   phrases: List<Str> = ["height", "work at height", "hot work", "hot", "crane"]
   expect found(phrases, "Hot work at height, then more hot work")
