@@ -24,8 +24,9 @@
 - In a script that's written without spaces, such as Chinese, Japanese or Thai, each letter counts as
   a word. So a phrase is found anywhere in such a sentence, even inside a longer word.
 - Invisible characters in a phrase or a description are ignored, except that a zero-width space
-  separates words. Ligatures and full-width letters match their plain forms, and Turkish İ and ı
-  match i.
+  separates words. Ligatures, full-width letters, subscript digits and Roman numerals match their
+  plain forms, and Turkish İ and ı match i. Superscript digits and symbols, such as ², ™ and ㎸,
+  count as punctuation.
 - Invisible characters don't count in a name, an id or a heading, and a cell with nothing else is blank.
 - Negation isn't understood: "no hot work" requires a hot work permit.
 - A phrase that's listed more than once requires all the types that it's listed with.

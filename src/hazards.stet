@@ -244,16 +244,21 @@ fn searchable_words(text: Str) -> Text {
 const zero_width_space: Char = '\u{200b}'
 const tatweel: Char = '\u{640}'  // This only stretches an Arabic word.
 
-// Replaces everything but letters, digits and accents with spaces. Invisible characters, such as a
-// soft hyphen, are dropped, so that they can't hide a word.
+// Replaces everything but letters, numerals and accents with spaces. Invisible characters, such as
+// a soft hyphen, are dropped, so that they can't hide a word.
 fn blank_symbols(text: Str) -> Text {
   var blanked = ""
   for c in text.chars {
     if unicode.is_default_ignorable(c) and c != zero_width_space { continue }
-    blanked.push_char(if unicode.is_letter(c) or role(c) is not :gap { c } else { ' ' })
+    blanked.push_char(if is_letter_or_numeral(c) or role(c) is :accent { c } else { ' ' })
   }
 
   blanked
+}
+
+// A superscript digit isn't one, since it may be the mark of a footnote.
+fn is_letter_or_numeral(c: Char) -> Bool {
+  unicode.is_letter(c) or c is '₀'..='₉' or unicode.category(c) is :decimal_number | :letter_number
 }
 
 // Returns the words of a folded text, with only spaces between them. An accent stays with the
@@ -301,7 +306,11 @@ fn is_written_without_spaces(letter: Char) -> Bool {
 }
 
 // Removes differences of case and of how a letter was typed. Turkish pairs İ with i and I with ı,
-// so all four become i.
+// so all four become i. The normal form splits the other Latin ligatures, but not œ and æ.
 fn fold(text: Str) -> Text {
-  unicode.fold_full(unicode.nfkd(text)).replace("i\u{307}", "i").replace("ı", "i")
+  unicode.fold_full(unicode.nfkd(text))
+    .replace("i\u{307}", "i")
+    .replace("ı", "i")
+    .replace("œ", "oe")
+    .replace("æ", "ae")
 }
