@@ -34,7 +34,8 @@ test "case is ignored, in any alphabet" {
   expect finds("échafaudage", each("ÉCHAFAUDAGE", "E\u{301}chafaudage"))
   expect finds("Schweißen", "SCHWEISSEN")
   expect finds("сварка", "СВАРКА")
-  expect finds("ύψος", "ΎΨΟΣ")
+  expect finds("ύψος", each("ΎΨΟΣ", "ΕΡΓΑΣΙΑ ΣΕ ΥΨΟΣ"))  // Greek capitals drop their accents.
+  expect finds("ΣΚΑΛΩΣΙΑ", "σκαλωσιά")
   expect finds("iskele kazısı", "İSKELE KAZISI")
 }
 
