@@ -61,6 +61,23 @@ test "every letter that has another case matches it" {
   expect unmatched == []
 }
 
+test "every Greek letter matches its capital, as that's written inside a word" {
+  var unmatched = List<Char>()
+  for code in 0x370..=0x1fff {
+    c = Char.of(u32(code)) else continue
+    if not unicode.is_lower(c) or unicode.script(c) is not :greek { continue }
+
+    var capitals = ""
+    for piece in unicode.nfd(unicode.upper("λ{c}λ")).chars {
+      if unicode.is_letter(piece) { capitals.push_char(piece) }
+    }
+
+    if not (finds("λ{c}λ", capitals) and finds(capitals, "λ{c}λ")) { unmatched.push(c) }
+  }
+
+  expect unmatched == []
+}
+
 test "what's pasted from a document can't hide a phrase" {
   expect finds("confined space", each("con\u{fb01}ned space", "con\u{ad}fined space"))
   expect finds("hot work", "ＨＯＴ　ＷＯＲＫ")
