@@ -20,7 +20,8 @@
 
 ## Other rules
 - A word is a run of letters and digits, with their accents. Accents count, so "cafe" doesn't match
-  "café". Any kind of apostrophe separates words, and stretching an Arabic word doesn't change it.
+  "café", except in Greek, which drops them in capitals.
+- Any kind of apostrophe separates words, and stretching an Arabic word doesn't change it.
 - In a script that's written without spaces, such as Chinese, Japanese or Thai, each letter counts as
   a word. So a phrase is found anywhere in such a sentence, even inside a longer word.
 - Invisible characters in a phrase or a description are ignored, except that a zero-width space
