@@ -62,6 +62,9 @@ pub spec fn Phrase.is_in(self, description: Str) -> Bool {
 
 // Returns none if `typed` has no words.
 pub fn Phrase.of(typed: Str) -> Phrase? {
+  // A phrase is cut into words just as a description is, and keeps all of them.
+  claim if result is some(phrase) { phrase.words == searchable_words(typed) }
+
   words = searchable_words(typed)
   if words.is_blank() { return none }
   Phrase { text: names.single_spaced(typed), words }
