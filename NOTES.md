@@ -5,8 +5,21 @@
   lists the shifts that it includes. So a permit for `06:00-18:00` doesn't cover `08:00-12:00`.
 - **Does punctuation break a phrase?** Here it doesn't, since a missed hazard is worse than a false
   alarm. "hot work" is found in "hot-work", and also in "It's hot. Work indoors."
-- **Do permits expire?** The spec speaks only of the day's files, so every permit in the file counts.
-  A column for a date or a status is ignored like any other extra column.
+- **Do permits expire?** The spec speaks only of the day's files, so every permit in the file
+  counts. A column for a date or a status is ignored like any other extra column, so a permit that's
+  marked "revoked" still covers its tasks.
+- **Should accents count?** Here they do, so "échafaudage" is missed in "ECHAFAUDAGE" unless the
+  table lists both. Ignoring them would raise false alarms in languages such as Vietnamese.
+- **Is `welding/grinding` a list?** Here it's one phrase, as "lock-out/tag-out" is, so a task with
+  just one of its words passes. The same goes for `&`, `|` or a tab. Such phrases could be refused.
+- **Is `Entry, Gas` one permit type or two?** Here it's one name. If the table and a permit both
+  write it so, that one permit covers it. A comma or a line break in a type could be refused.
+- **May a description have several lines?** Here it may. So in a file that's typed by hand, a stray
+  `"` that opens one description and an inch mark that ends a later one make the rows between them
+  one task, which is judged for the first row's crew.
+- **How alike must two names be?** Here punctuation counts, so `P-1` with a hyphen and `P–1` with a
+  dash are two permits, and may have two types. Turkish `Işık` and `IŞIK` are two crews, since
+  pairing them would also give crew `Kır` the permits of crew `Kir`.
 
 ## Rules that must always hold
 1. A task passes exactly when, for every permit type that its phrases require, some permit of that
@@ -19,16 +32,18 @@
 6. A row that can't be understood is never skipped. It stops the check, which says where it is.
 
 ## Other rules
-- A word is a run of letters and digits, with their accents. Accents count, so "cafe" doesn't match
-  "café", except in Greek, which drops them in capitals.
-- Any kind of apostrophe separates words, and stretching an Arabic word doesn't change it.
-- In a script that's written without spaces, such as Chinese, Japanese or Thai, each letter counts as
-  a word. So a phrase is found anywhere in such a sentence, even inside a longer word.
+- A word is a run of letters and digits, with their accents, so "11 kV" doesn't match "11kV". Greek
+  accents don't count, since capitals drop them.
+- An apostrophe separates words, even U+02BC, which Unicode calls a letter. Stretching an Arabic
+  word doesn't change it.
+- In a script that's written without spaces, such as Chinese, Japanese or Thai, each letter counts
+  as a word. So a phrase is found anywhere in such a sentence, even inside a longer word.
 - Invisible characters in a phrase or a description are ignored, except that a zero-width space
   separates words. Ligatures, full-width letters, subscript digits and Roman numerals match their
   plain forms, and Turkish İ and ı match i. Superscript digits and symbols, such as ², ™ and ㎸,
   count as punctuation.
-- Invisible characters don't count in a name, an id or a heading, and a cell with nothing else is blank.
+- Invisible characters don't count in a name, an id or a heading, and a cell with nothing else is
+  blank.
 - Negation isn't understood: "no hot work" requires a hot work permit.
 - A phrase that's listed more than once requires all the types that it's listed with.
 - A phrase with a comma, a line break or another script's comma or semicolon is refused, since it's

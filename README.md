@@ -21,7 +21,9 @@ and 3 if the report couldn't be written.
 ## The files
 
 Each is CSV in UTF-8, with headings in its first row. Columns may be in any order, and extra ones
-are ignored if they have a heading. A column in **bold** may hold a list, with `;` between its items.
+are ignored if they have a heading. A column in **bold** may hold a list, with `;` between its
+items. Put quotes around a cell that has a comma. Otherwise, what follows the comma may land in an
+extra column and be ignored.
 
 | File | Columns | Example row |
 |-|-|-|
@@ -32,13 +34,15 @@ are ignored if they have a heading. A column in **bold** may hold a list, with `
 Phrases match whole words in any case, whatever spaces or punctuation are between the words. So
 "hot work" is found in "HOT-WORK" but not in "hot works". **List each form that people write,** as
 in `weld; welds; welding`. Crews, shifts and permit types are names, which have to be spelled alike
-in each file, apart from case and extra spaces.
+in each file, apart from case and extra spaces. A name with Turkish İ or ı has to keep that letter's
+case too.
 
 ## What's proved, and what's only tested
 
 The proofs run from the text of the three files to the printed report and the exit code:
 - **Reading.** Unless a file is refused, it's valid CSV, and every row of it that isn't blank is
-  read, with each value taken from its own column. Nothing else is read in.
+  read, with each value taken from its own column. Nothing else is read in. No text is left without
+  a heading, unless it's to the left of them all.
 - **The table.** A phrase keeps all the types that it's listed with, and gets no others.
 - **The search.** A phrase is found exactly when its words are among the description's, side by side
   and in order, even where it overlaps another.
@@ -52,13 +56,14 @@ The proofs run from the text of the three files to the printed report and the ex
   and 3 if the report couldn't be written. Otherwise it's 0 if every task passes, and 1 if not.
 
 The proofs take these as given, so they're only tested:
-- How a text is cut into words, and how case, accents and invisible characters are treated. Case is
-  tried for every letter in Unicode.
-- Which names count as the same, which cells are blank, and how a list is split at `;`.
+- How a text is cut into words, and how case, accents and invisible characters are treated. Case,
+  and where a word ends, are tried for every letter in Unicode.
+- Which names and headings count as the same, and how a name is shown.
+- Which cells are blank, and how a list is split at `;`.
 
 These are only tested too:
 - That a valid file is accepted, and which problem and line are reported for one that isn't. So is
-  refusing a repeated heading, or a phrase that looks like a list.
+  refusing a repeated heading, a second row of headings, or a phrase that looks like a list.
 - The rest of the report: the description, the phrases and their order, the phrases after "for", the
   permits after "by", and the failed tasks in the summary.
 - Reading the arguments, speed, and that the program ends without a panic. The proofs say nothing
