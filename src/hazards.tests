@@ -1,4 +1,3 @@
-import extra/ucd/breaks
 import ./helpers { hazard }
 
 fn table_of(entries: [Hazard]) -> Table { Table.of(entries) else panic("the table is small") }
@@ -116,6 +115,14 @@ test "a phrase is found in a sentence that's written without spaces" {
   expect not finds("カス", "ガス")
 }
 
+// The letters in these blocks don't join a word, by Unicode's rules for word boundaries (UAX 29).
+fn is_in_an_unspaced_block(code: Int) -> Bool {
+  code is 0xe00..=0xeff | 0x1000..=0x109f | 0x1780..=0x17ff | 0x1950..=0x19df | 0x1a20..=0x1aaf
+    or code is 0x3006 | 0x3031..=0x3035 | 0x3040..=0x30ff | 0x31f0..=0x9fff | 0xf900..=0xfaff
+    or code is 0xa9e0..=0xa9ff | 0xaa60..=0xaadf | 0x11700..=0x1174f | 0x16ff2..=0x1b2ff
+    or code >= 0x20000
+}
+
 test "a letter joins a word exactly when Unicode's own rules for words say so" {
   set_time_limit(120s)
   hazard_table = table_of([hazard("weld", ["Hot"])])
@@ -125,8 +132,7 @@ test "a letter joins a word exactly when Unicode's own rules for words say so" {
     if not unicode.is_letter(c) or unicode.is_default_ignorable(c) { continue }
     if unicode.nfkd("{c}") != "{c}" { continue }  // It stands for other characters.
 
-    joins = breaks.split_word_bounds("weld{c}").count() == 1
-    if joins {
+    if not is_in_an_unspaced_block(code) {
       // Modifier letters are left open, since some are typed as punctuation.
       if unicode.category(c) is :modifier_letter { continue }
       if ["{c}weld", "weld{c}"].any(word => not hazard_table.find_in(word).is_empty()) {
