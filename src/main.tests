@@ -126,6 +126,20 @@ test "a second list in the same file isn't read by the first one's headings" wit
   })
 }
 
+test "two phrases with a sign between them aren't taken for one" with scenarios {
+  (rows, line, typed) = each(
+    ("welding/grinding,Hot Work\n", 2, "welding/grinding"),
+    ("scaffold,Work at Height\nhot work; cutting & welding,Hot Work\n", 3, "cutting & welding"),
+  )
+  with_site(() => {
+    write_file("hazards.csv", "phrase,requires\n{rows}")
+    write_file("tasks.csv", "{task_headings}T1,Steel,day,Welding stair rails\n")
+    advice = "put ; between phrases, or a space between words"
+    expect run_command(all_files)
+      == refusal("hazards.csv, line {line}: \"{typed}\" looks like a list; {advice}")
+  })
+}
+
 test "the help gives each file's columns, and all three files are needed" with scenarios {
   with_site(() => {
     expect run_command("--help").stdout.contains("id, crew, shift, description")
