@@ -69,6 +69,34 @@ test "a list of phrases isn't taken for one phrase, whichever comma or semicolon
   expect hazard_problem("{typed},Hot") == (2, :ambiguous_phrase(typed))
 }
 
+const line_breaks = "\n\u{b}\u{c}\r\u{85}\u{2028}\u{2029}"
+
+// The last is the Greek question mark, which is a semicolon in every normal form.
+const commas_and_semicolons = ",，﹐︐🄁🄂🄃🄄🄅🄆🄇🄈🄉🄊、､﹑︑،؛；﹔︔\u{37e}"
+
+// Five signs, their full-width forms, and a tab.
+const joining_signs = "/\\&+|\u{ff0f}\u{ff3c}\u{ff06}\u{ff0b}\u{ff5c}\t"
+
+// Tries each character in Unicode that isn't a letter, and returns those whose row is refused
+// though they aren't in `marks`, or is read though they are.
+fn misjudged_marks(marks: Str, row_with: fn(Str) -> Text) -> List<Char> {
+  var misjudged = List<Char>()
+  for code in 0..=0x10ffff {
+    c = Char.of(u32(code)) else continue
+    if unicode.is_letter(c) or unicode.category(c) is :unassigned | :private_use { continue }
+    row = row_with("{c}".replace("\"", "\"\""))
+    is_refused = problem_in(() => { _ = read_entries("{hazard_headings}{row}") }) is not none
+    if is_refused != marks.contains("{c}") { misjudged.push(c) }
+  }
+
+  misjudged
+}
+
+test "a phrase is refused exactly when it has one of the marks of a list" {
+  marks = "{line_breaks}{commas_and_semicolons}{joining_signs}"
+  expect misjudged_marks(marks, mark => "\"weld{mark}grind\",Hot") == []
+}
+
 test "a task needs an id, one crew, one shift and a description" {
   expect task_problem(",A,day,Weld") == (2, :blank("id"))
   expect task_problem("T1, ,day,Weld") == (2, :blank("crew"))
