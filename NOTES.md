@@ -10,8 +10,6 @@
   marked "revoked" still covers its tasks.
 - **Should accents count?** Here they do, so "échafaudage" is missed in "ECHAFAUDAGE" unless the
   table lists both. Ignoring them would raise false alarms in languages such as Vietnamese.
-- **Is `welding/grinding` a list?** Here it's one phrase, as "lock-out/tag-out" is, so a task with
-  just one of its words passes. The same goes for `&`, `|` or a tab. Such phrases could be refused.
 - **Is `Entry, Gas` one permit type or two?** Here it's one name. If the table and a permit both
   write it so, that one permit covers it. A comma or a line break in a type could be refused.
 - **May a description have several lines?** Here it may. So in a file that's typed by hand, a stray
@@ -30,6 +28,8 @@
    where it overlaps another. Part of a word is never a match.
 5. Every task is in the report, and the command succeeds only if all of them pass.
 6. A row that can't be understood is never skipped. It stops the check, which says where it is.
+7. A phrase that has one of the marks of a list, which README.md gives, stops the check. It's never
+   taken as one phrase.
 
 ## Other rules
 - A word is a run of letters and digits, with their accents, so "11 kV" doesn't match "11kV". Greek
@@ -46,8 +46,9 @@
   blank.
 - Negation isn't understood: "no hot work" requires a hot work permit.
 - A phrase that's listed more than once requires all the types that it's listed with.
-- A phrase with a comma, a line break or another script's comma or semicolon is refused, since it's
-  likely to be a mistyped list. So is a phrase with no words, and a hazard table with no phrases.
+- A sign such as `/` or `+` is refused even at the start or end of a phrase, but a tab there is only
+  padding. A raised `⁺`, as in "Cr⁶⁺", isn't such a sign.
+- A phrase with no words is refused, and so is a hazard table with no phrases.
 - A blank cell in a needed column is refused, and never means "all". A wholly blank row is ignored.
 - Text in a column with no heading is refused, unless it's to the left of all the headings, as row
   numbers are.

@@ -37,6 +37,16 @@ in `weld; welds; welding`. Crews, shifts and permit types are names, which have 
 in each file, apart from case and extra spaces. A name with Turkish İ or ı has to keep that letter's
 case too.
 
+## What's refused because it may be several things
+
+These stop the check with exit code 2, and a message that gives the file and the row's first line.
+
+**A phrase that looks like a list.** That's one with a comma, a line break, another script's comma
+or semicolon, a tab, or any of `/`, `\`, `&`, `+` and `|`, plain or full-width. Write
+`welding; grinding`, and not `welding/grinding`. A description may have these marks, so the phrase
+`lock-out tag-out` finds "Lock-out/tag-out". A list in words isn't noticed: `cutting and welding` is
+one phrase, which a task with only "welding" doesn't have.
+
 ## What's proved, and what's only tested
 
 The proofs run from the text of the three files to the printed report and the exit code:

@@ -256,7 +256,10 @@ fn phrase(row: Row, typed: Str) -> Phrase {
   claim if succeeds { Phrase.of(typed) == result }
 
   // As one phrase, "welding, grinding" would silently miss a task that has either word alone.
-  if looks_like_list(typed) { fail bad_row(row, :ambiguous_phrase(typed)) }
+  if looks_like_list(typed) or names.trim(typed).chars.any(is_joining_sign) {
+    fail bad_row(row, :ambiguous_phrase(typed))
+  }
+
   Phrase.of(typed) else fail bad_row(row, :phrase_without_words(typed))
 }
 
@@ -269,3 +272,9 @@ fn looks_like_list(typed: Str) -> Bool {
 fn is_comma_or_semicolon(c: Char) -> Bool { c is ',' | ';' | '\u{3001}' | '\u{60c}' | '\u{61b}' }
 
 fn is_line_break(c: Char) -> Bool { c is '\n'..='\r' | '\u{85}' | '\u{2028}' | '\u{2029}' }
+
+// Only the plain and full-width forms count, so "Cr⁶⁺" is still a phrase.
+fn is_joining_sign(c: Char) -> Bool {
+  c is '/' | '\\' | '&' | '+' | '|' | '\t'
+    or c is '\u{ff0f}' | '\u{ff3c}' | '\u{ff06}' | '\u{ff0b}' | '\u{ff5c}'
+}

@@ -97,6 +97,12 @@ test "a phrase is refused exactly when it has one of the marks of a list" {
   expect misjudged_marks(marks, mark => "\"weld{mark}grind\",Hot") == []
 }
 
+test "a sign counts at either end of a phrase, but a tab has to be inside it" {
+  typed = each("weld/", "& grind")
+  expect hazard_problem("{typed},Hot") == (2, :ambiguous_phrase(typed))
+  expect hazard_problem("\tweld\t;{each("", "\u{200b}")}\tgrind,Hot") is none
+}
+
 test "a task needs an id, one crew, one shift and a description" {
   expect task_problem(",A,day,Weld") == (2, :blank("id"))
   expect task_problem("T1, ,day,Weld") == (2, :blank("crew"))

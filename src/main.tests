@@ -126,6 +126,11 @@ test "a second list in the same file isn't read by the first one's headings" wit
   })
 }
 
+fn list_refusal(line: Int, phrase: Str) -> CommandResult {
+  advice = "put ; between phrases, or a space between words"
+  refusal("hazards.csv, line {line}: \"{phrase}\" looks like a list; {advice}")
+}
+
 test "two phrases with a sign between them aren't taken for one" with scenarios {
   (rows, line, typed) = each(
     ("welding/grinding,Hot Work\n", 2, "welding/grinding"),
@@ -134,9 +139,7 @@ test "two phrases with a sign between them aren't taken for one" with scenarios 
   with_site(() => {
     write_file("hazards.csv", "phrase,requires\n{rows}")
     write_file("tasks.csv", "{task_headings}T1,Steel,day,Welding stair rails\n")
-    advice = "put ; between phrases, or a space between words"
-    expect run_command(all_files)
-      == refusal("hazards.csv, line {line}: \"{typed}\" looks like a list; {advice}")
+    expect run_command(all_files) == list_refusal(line, typed)
   })
 }
 
@@ -212,6 +215,21 @@ fn ModelRule.listings(self) -> List<Listing> {
     text: @style.spell(phrase.words().map(word => word.name)),
     kinds: kinds.map(kind => (kind, @style.spell([kind.name]))),
   })
+}
+
+// Returns the refusal for the first phrase that has a slash between its words.
+fn model_refusal(rules: [ModelRule]) -> CommandResult? {
+  for at, rule in rules {
+    listing = rule.listings().first_where(listing => listing.text.has('/')) else continue
+    return list_refusal(at + 2, listing.text)
+  }
+
+  none
+}
+
+fn ModelRule.without_slashes(self) -> ModelRule {
+  if @style.gap is not :slash { return self }
+  ModelRule { ..self, style: Style { ..@style, gap: :hyphen } }
 }
 
 fn ModelTask.description(self) -> Text { "Do {@style.spell(@words.map(word => word.name))}." }
@@ -324,8 +342,15 @@ test "the whole report and the exit code match a model of the spec" (
   tasks: List<ModelTask>,
   issued: List<ModelPermit>,
 ) with scenarios {
-  rules = other_rules + [first_rule]  // An empty table is refused.
+  drawn = other_rules + [first_rule]  // An empty table is refused.
   with_site(() => {
+    var rules = drawn
+    if model_refusal(rules) is some(refused) {
+      write_day(rules, tasks, issued)
+      expect run_command(all_files) == refused
+      rules = rules.map(rule => rule.without_slashes())
+    }
+
     write_day(rules, tasks, issued)
     expect run_command(all_files) == model_result(rules, tasks, issued)
   })

@@ -16,9 +16,12 @@ pub fn Name.of(typed: Str) -> Name? {
 pub fn key_of(typed: Str) -> Text { unicode.name_key(single_spaced(visible(typed))) }
 
 // Returns whether the text has only whitespace and invisible characters.
-pub fn is_blank(typed: Str) -> Bool {
-  typed.chars.all(c => c.is_space() or unicode.is_default_ignorable(c))
-}
+pub fn is_blank(typed: Str) -> Bool { typed.chars.all(c => is_unseen(c)) }
+
+// Removes the whitespace and invisible characters at each end.
+pub fn trim(typed: Str) -> Str { unicode.trim_where(typed, c => is_unseen(c)) }
+
+fn is_unseen(c: Char) -> Bool { c.is_space() or unicode.is_default_ignorable(c) }
 
 // Trims the text, and turns each run of whitespace, including line breaks, into one space.
 pub fn single_spaced(text: Str) -> Text { unicode.words(text).join(" ") }
