@@ -143,6 +143,46 @@ test "two phrases with a sign between them aren't taken for one" with scenarios 
   })
 }
 
+test "one permit can't count as two types that are written as one" with scenarios {
+  (typed, shown) = each(
+    ("Confined Space, Gas Test", "Confined Space, Gas Test"),
+    ("Confined Space\nGas Test", "Confined Space\\nGas Test"),
+  )
+  with_site(() => {
+    write_file("hazards.csv", "phrase,requires\nmanhole,\"{typed}\"\n")
+    write_file("tasks.csv", "{task_headings}T1,Drainage,day,Clear manhole 4\n")
+    write_file("permits.csv", "id,type,crews,shifts\nCS-1,\"{typed}\",Drainage,day\n")
+    expect run_command(all_files)
+      == refusal("hazards.csv, line 2: \"{shown}\" looks like a list; put ; between types")
+  })
+}
+
+test "a type may have a slash, and a description or a permit any mark of a list" with scenarios {
+  with_site(() => {
+    write_file(
+      "hazards.csv",
+      "phrase,requires\nlock-out tag-out,Lockout/Tagout\nmanhole,\"Confined Space;\nGas Test\"\n",
+    )
+    write_file("tasks.csv", "{task_headings}T1,M&E,day,Lock-out/tag-out of the pump in manhole 4\n")
+    write_file(
+      "permits.csv",
+      "id,type,crews,shifts\nLT-1,Lockout/Tagout,M&E,day\nCS-1,\"Confined Space, Gas Test\",M&E,day\n",
+    )
+    stdout = """
+      FAIL  T1 (crew M&E, shift day)
+            task:    Lock-out/tag-out of the pump in manhole 4
+            phrases: "lock-out tag-out", "manhole"
+            covered: Lockout/Tagout, by LT-1
+            MISSING: Confined Space, for "manhole"
+            MISSING: Gas Test, for "manhole"
+
+      1 task: 0 passed, 1 failed (T1)
+
+      """
+    expect run_command(all_files) == CommandResult { exit_code: 1, stdout }
+  })
+}
+
 test "the help gives each file's columns, and all three files are needed" with scenarios {
   with_site(() => {
     expect run_command("--help").stdout.contains("id, crew, shift, description")
