@@ -103,6 +103,26 @@ test "a sign counts at either end of a phrase, but a tab has to be inside it" {
   expect hazard_problem("\tweld\t;{each("", "\u{200b}")}\tgrind,Hot") is none
 }
 
+test "a required type is refused exactly when it has a comma, a semicolon or a line break" {
+  marks = "{line_breaks}{commas_and_semicolons}"
+  expect misjudged_marks(marks, mark => "tank,\"Hot; Entry{mark}Gas\"") == []
+}
+
+test "a line break beside a ; only pads a required type" {
+  padding = each("\n", " \r\n ", "\u{2028}", "\u{200b}\n\u{200b}")
+  hazard_table = read_hazards("{hazard_headings}tank,\"Entry{padding};{padding}Gas{padding}\"")
+  expect hazard_table.hazards[0].permit_types.map(named => named.key)
+    == [name("Entry").key, name("Gas").key]
+}
+
+test "a permit's type, an id, a crew or a shift may have a comma or a line break" {
+  typed = "a{each(",", "、", "\n")}b"
+  row = List.filled(4, "\"{typed}\"").join(",")
+  expect read_permits("{permit_headings}{row}").permits == [permit(typed, typed, [typed], [typed])]
+  expect read_tasks("{task_headings}{row}")
+    == [Task { id: name(typed), crew: name(typed), shift: name(typed), description: typed }]
+}
+
 test "a task needs an id, one crew, one shift and a description" {
   expect task_problem(",A,day,Weld") == (2, :blank("id"))
   expect task_problem("T1, ,day,Weld") == (2, :blank("crew"))
@@ -325,9 +345,12 @@ test "each row of hazards is read, or the first bad one is refused" (
   rotation: u8,
 ) {
   (text, rows) = write_rows(shapes + [Shape.plain], rotation, each("\n", "\r\n"))
-  bad = rows.first_where(
-    row => not row.has_names([], ["phrase", "requires"]) or row.filling("phrase") is :multi_line
-  )
+  bad = rows.first_where(row => {
+    not row.has_names([], ["phrase", "requires"])
+      or row.filling("phrase") is :multi_line
+      or row.filling("requires") is :multi_line
+  })
+
   hazard_table = read_hazards(text) catch e {
     expect bad is some(row) and e.line == row.line
     return
