@@ -10,8 +10,6 @@
   marked "revoked" still covers its tasks.
 - **Should accents count?** Here they do, so "échafaudage" is missed in "ECHAFAUDAGE" unless the
   table lists both. Ignoring them would raise false alarms in languages such as Vietnamese.
-- **Is `Entry, Gas` one permit type or two?** Here it's one name. If the table and a permit both
-  write it so, that one permit covers it. A comma or a line break in a type could be refused.
 - **May a description have several lines?** Here it may. So in a file that's typed by hand, a stray
   `"` that opens one description and an inch mark that ends a later one make the rows between them
   one task, which is judged for the first row's crew.
@@ -28,8 +26,8 @@
    where it overlaps another. Part of a word is never a match.
 5. Every task is in the report, and the command succeeds only if all of them pass.
 6. A row that can't be understood is never skipped. It stops the check, which says where it is.
-7. A phrase that has one of the marks of a list, which README.md gives, stops the check. It's never
-   taken as one phrase.
+7. A phrase or a required type that has one of the marks of a list, which README.md gives for each,
+   stops the check. It's never taken as one item.
 
 ## Other rules
 - A word is a run of letters and digits, with their accents, so "11 kV" doesn't match "11kV". Greek

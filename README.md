@@ -47,6 +47,11 @@ or semicolon, a tab, or any of `/`, `\`, `&`, `+` and `|`, plain or full-width. 
 `lock-out tag-out` finds "Lock-out/tag-out". A list in words isn't noticed: `cutting and welding` is
 one phrase, which a task with only "welding" doesn't have.
 
+**A required type that looks like a list.** That's one in the `requires` column with a comma, a line
+break, or another script's comma or semicolon inside it. Write `Confined Space; Gas Test`. A line
+break next to a `;` is fine. No other mark is noticed: `Lockout/Tagout` and `Entry & Gas` are each
+one type, which one permit covers.
+
 ## What's proved, and what's only tested
 
 The proofs run from the text of the three files to the printed report and the exit code:
@@ -73,7 +78,8 @@ The proofs take these as given, so they're only tested:
 
 These are only tested too:
 - That a valid file is accepted, and which problem and line are reported for one that isn't. So is
-  refusing a repeated heading, a second row of headings, or a phrase that looks like a list.
+  refusing a repeated heading, a second row of headings, or a phrase or a type that looks like a
+  list.
 - The rest of the report: the description, the phrases and their order, the phrases after "for", the
   permits after "by", and the failed tasks in the summary.
 - Reading the arguments, speed, and that the program ends without a panic. The proofs say nothing

@@ -20,6 +20,7 @@ pub type Problem =
   | several_names(column: Text)
   | phrase_without_words(Text)
   | ambiguous_phrase(Text)
+  | ambiguous_type(Text)
   | two_types(id: Text, earlier_type: Text)
   | no_phrases
   | too_many_phrases
@@ -35,6 +36,7 @@ pub fn Problem.message(self) -> Text {
     :phrase_without_words(phrase) => "the phrase \"{phrase}\" has no words"
     :ambiguous_phrase(phrase) =>
       "\"{phrase}\" looks like a list; put ; between phrases, or a space between words"
+    :ambiguous_type(permit_type) => "\"{permit_type}\" looks like a list; put ; between types"
     :two_types(id, earlier_type) =>
       "permit {id} is already listed as {earlier_type}, and a permit has only one type"
     :no_phrases => "there are no hazard phrases, so every task would pass"
@@ -163,7 +165,7 @@ fn hazards_in(row: Row) -> List<Hazard> {
   claim if succeeds { row.has_no_stray_text() }
 
   refuse_misplaced(row, hazard_columns)
-  permit_types = name_list(row, "requires")
+  permit_types = required_types(row)
   items(row, "phrase").map(typed => Hazard { phrase: phrase(row, typed), permit_types })
 }
 
@@ -250,6 +252,15 @@ fn one_name(row: Row, column: Str) -> Name {
 
   [only] = name_list(row, column) else fail bad_row(row, :several_names(column))
   only
+}
+
+fn required_types(row: Row) -> List<Name> {
+  // As one type, "Entry, Gas" would be covered by a single permit that's written the same way.
+  for typed in items(row, "requires") {
+    if looks_like_list(names.trim(typed)) { fail bad_row(row, :ambiguous_type(typed)) }
+  }
+
+  name_list(row, "requires")
 }
 
 fn phrase(row: Row, typed: Str) -> Phrase {

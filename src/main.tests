@@ -146,7 +146,7 @@ test "two phrases with a sign between them aren't taken for one" with scenarios 
 test "one permit can't count as two types that are written as one" with scenarios {
   (typed, shown) = each(
     ("Confined Space, Gas Test", "Confined Space, Gas Test"),
-    ("Confined Space\nGas Test", "Confined Space\\nGas Test"),
+    ("Confined Space\nGas Test", "Confined Space\\x0aGas Test"),
   )
   with_site(() => {
     write_file("hazards.csv", "phrase,requires\nmanhole,\"{typed}\"\n")
