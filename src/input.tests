@@ -108,6 +108,12 @@ test "a required type is refused exactly when it has a comma, a semicolon or a l
   expect misjudged_marks(marks, mark => "tank,\"Hot; Entry{mark}Gas\"") == []
 }
 
+test "a list isn't taken for one item when its comma is Ethiopic or Armenian" {
+  typed = "Entry{each("፣", "፤", "՝")} Gas"
+  expect hazard_problem("tank,{typed}") == (2, :ambiguous_type(typed))
+  expect hazard_problem("{typed},Hot") == (2, :ambiguous_phrase(typed))
+}
+
 test "a line break beside a ; only pads a required type" {
   padding = each("\n", " \r\n ", "\u{2028}", "\u{200b}\n\u{200b}")
   hazard_table = read_hazards("{hazard_headings}tank,\"Entry{padding};{padding}Gas{padding}\"")
