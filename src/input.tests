@@ -71,8 +71,13 @@ test "a list of phrases isn't taken for one phrase, whichever comma or semicolon
 
 const line_breaks = "\n\u{b}\u{c}\r\u{85}\u{2028}\u{2029}"
 
-// The last is the Greek question mark, which is a semicolon in every normal form.
-const commas_and_semicolons = ",，﹐︐🄁🄂🄃🄄🄅🄆🄇🄈🄉🄊、､﹑︑،؛；﹔︔\u{37e}"
+// The punctuation that has COMMA or SEMICOLON in its name in Unicode, apart from the plain ;. The
+// last line has the Greek question mark and the digits with a comma, whose normal forms have one.
+const commas_and_semicolons = ",\u{55d}\u{60c}\u{61b}\u{7f8}\u{1363}\u{1364}\u{1802}\u{1808}"
+  + "\u{204f}\u{2e32}\u{2e34}\u{2e35}\u{2e41}\u{2e49}\u{2e4c}\u{3001}\u{a4fe}\u{a60d}\u{a6f5}"
+  + "\u{a6f6}\u{fe10}\u{fe11}\u{fe14}\u{fe50}\u{fe51}\u{fe54}\u{ff0c}\u{ff1b}\u{ff64}"
+  + "\u{1144d}\u{1145a}\u{16e97}\u{1da87}\u{1da89}"
+  + "\u{37e}🄁🄂🄃🄄🄅🄆🄇🄈🄉🄊"
 
 // Five signs, their full-width forms, and a tab.
 const joining_signs = "/\\&+|\u{ff0f}\u{ff3c}\u{ff06}\u{ff0b}\u{ff5c}\t"
