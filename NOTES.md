@@ -1,6 +1,10 @@
 # Notes
 
 ## Open questions
+- **Do all scripts' commas count in a phrase?** Here they do, as in a required type: any punctuation
+  that Unicode calls a comma or a semicolon. The ticket on lists names them only for types, and
+  wants other files read as before. But a list of phrases with an Ethiopic `፣` would otherwise be
+  one phrase, and let a task pass.
 - **Is a shift a name or a span of hours?** The spec doesn't say. Here it's a name, and a permit
   lists the shifts that it includes. So a permit for `06:00-18:00` doesn't cover `08:00-12:00`.
 - **Does punctuation break a phrase?** Here it doesn't, since a missed hazard is worse than a false
