@@ -183,6 +183,48 @@ test "a type may have a slash, and a description or a permit any mark of a list"
   })
 }
 
+test "a row can't vanish between two stray quotes" with scenarios {
+  (file, text, line) = each(
+    ("tasks.csv", "{task_headings}T1,Alpha,day,\"Sweep yard\nT2,Delta,night,Hot work 6\"\n", 2),
+    ("tasks.csv", "id,crew,shift,description,\"note\nT1,Delta,day,Hot work,pipe 6\"\n", 1),
+    (
+      "hazards.csv",
+      "phrase,note,requires\nscaffold,\"over 2 m,Work at Height\ngrinding,discs of 9\",Hot Work\n",
+      2,
+    ),
+    (
+      "permits.csv",
+      "id,type,crews,shifts\nP1,Hot,\"Delta;,night\nP2,Gas,Bravo; Alpha 6\",day\n",
+      2,
+    ),
+  )
+  with_site(() => {
+    write_file(file, text)
+    advice = "if the cell is meant, put it on one line"
+    expect run_command(all_files)
+      == refusal("{file}, line {line}: a stray quote may have joined rows; {advice}")
+  })
+}
+
+test "a description of several lines is read if it has too few commas to be rows" with scenarios {
+  with_site(() => {
+    description = "Fit rails, posts, caps, plates\nthen welding, grinding, painting"
+    write_file("hazards.csv", "phrase,requires\nwelding,Hot Work\n")
+    write_file("tasks.csv", "{task_headings}T1,Steel,day,\"{description}\"\n")
+    write_file("permits.csv", "id,type,crews,shifts\nHW-1,Hot Work,Steel,day\n")
+    stdout = """
+      PASS  T1 (crew Steel, shift day)
+            task:    Fit rails, posts, caps, plates then welding, grinding, painting
+            phrases: "welding"
+            covered: Hot Work, by HW-1
+
+      1 task: 1 passed, 0 failed
+
+      """
+    expect run_command(all_files) == CommandResult { stdout }
+  })
+}
+
 test "the help gives each file's columns, and all three files are needed" with scenarios {
   with_site(() => {
     expect run_command("--help").stdout.contains("id, crew, shift, description")
