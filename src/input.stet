@@ -6,7 +6,7 @@ import ./cross_check { Task }
 import ./hazards { Hazard, Phrase }
 import ./names { Name, is_blank }
 import ./permits { Permit, Register }
-import ./sheet { Row, Sheet }
+import ./sheet { Row, Sheet, has_no_joined_rows }
 
 // `line` is none for a problem with the whole file.
 pub data Invalid { line: Int?, problem: Problem }
@@ -99,6 +99,8 @@ fn read_entries(text: Str) -> List<Hazard> {
     every row in Sheet.of(text).rows { row.has_no_stray_text() }
   }
 
+  claim if succeeds { has_no_joined_rows(text) }
+
   sheet = open(text, hazard_columns)
   entries = sheet.rows.flat_map(row => hazards_in(row))
   refuse_damage(sheet)
@@ -117,6 +119,8 @@ pub fn read_tasks(text: Str) -> List<Task> {
     every row in Sheet.of(text).rows { row.has_no_stray_text() }
   }
 
+  claim if succeeds { has_no_joined_rows(text) }
+
   sheet = open(text, task_columns)
   tasks = sheet.rows.map(row => task_in(row))
   refuse_damage(sheet)
@@ -134,6 +138,8 @@ pub fn read_permits(text: Str) -> Register {
   claim if succeeds {
     every row in Sheet.of(text).rows { row.has_no_stray_text() }
   }
+
+  claim if succeeds { has_no_joined_rows(text) }
 
   sheet = open(text, permit_columns)
   var register = Register.new()

@@ -375,3 +375,41 @@ test "each row of hazards is read, or the first bad one is refused" (
     }
   }
 }
+
+// Returns the line at which each of the three readers refuses the text.
+fn refused_lines(text: Str) -> List<Int?> {
+  [
+    problem_in(() => { _ = read_hazards(text) }),
+    problem_in(() => { _ = read_tasks(text) }),
+    problem_in(() => { _ = read_permits(text) }),
+  ].map(problem => try problem?.0)
+}
+
+// The two extra columns come first and last.
+const noted_headings = "area,{all_headings},note"
+
+test "two stray quotes in one column never join rows, even from among the headings" (
+  first: u8,
+  rows_between: u8,
+  remark: Text,
+) {
+  headings = noted_headings.split(',').list()
+  column = each(0..headings.size)
+  opened = Int(first % 3)
+  closed = opened + 1 + rows_between % 3
+
+  var rows: List<List<Text>> = [headings.map(heading => copy heading)]
+  for number in 1..=6 {
+    var cells = List.filled<Text>(headings.size, "x{number}")
+    cells[headings.size - 1] = remark.split_in(ascii_set(",\"\r\n")).join(" ")
+    rows.push(cells)
+  }
+
+  ending = each("\n", "\r\n")
+  expect refused_lines(rows.map(cells => cells.join(",")).join(ending)) == [none, none, none]
+
+  rows[opened][column].insert(0, "\"")
+  rows[closed][column].add("\"")
+  expect refused_lines(rows.map(cells => cells.join(",")).join(ending))
+    == List.filled(3, some(opened + 1))
+}

@@ -28,6 +28,34 @@ pub spec fn Row.has_no_stray_text(self) -> Bool {
   }
 }
 
+// True if no row of the text, not even that of the headings, could be several that quotes joined.
+pub spec fn has_no_joined_rows(text: Str) -> Bool {
+  if csv.rows(text, ',') returns written {
+    every cells in without_blanks(written) { not could_be_several_rows(cells) }
+  }
+}
+
+// True if some cell's first line could be the rest of one row, and its last line the start of
+// another.
+spec fn could_be_several_rows(cells: [Text]) -> Bool {
+  any at, typed in cells {
+    (any end in 0..typed.size {
+      is_line_end(typed[end]) and is_part_of_a_row(typed.bytes[..end], cells.size - at)
+    })
+      and any end in 0..typed.size {
+        is_line_end(typed[end]) and is_part_of_a_row(typed.bytes[end + 1..], at + 1)
+      }
+  }
+}
+
+// True if it's on one line, and has enough commas for this many cells.
+spec fn is_part_of_a_row(typed: [u8], cell_count: Int) -> Bool {
+  (every byte in typed { not is_line_end(byte) })
+    and typed.count(byte => byte == ',') + 1 >= cell_count
+}
+
+spec fn is_line_end(byte: u8) -> Bool { byte == '\n' or byte == '\r' }
+
 spec fn is_csv(text: Str) -> Bool {
   csv.is_table(csv.without_bom(text, true), ',', system.no_limit)
 }
