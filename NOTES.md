@@ -14,9 +14,6 @@
   marked "revoked" still covers its tasks.
 - **Should accents count?** Here they do, so "échafaudage" is missed in "ECHAFAUDAGE" unless the
   table lists both. Ignoring them would raise false alarms in languages such as Vietnamese.
-- **May a description have several lines?** Here it may. So in a file that's typed by hand, a stray
-  `"` that opens one description and an inch mark that ends a later one make the rows between them
-  one task, which is judged for the first row's crew.
 - **How alike must two names be?** Here punctuation counts, so `P-1` with a hyphen and `P–1` with a
   dash are two permits, and may have two types. Turkish `Işık` and `IŞIK` are two crews, since
   pairing them would also give crew `Kır` the permits of crew `Kir`.
@@ -32,6 +29,7 @@
 6. A row that can't be understood is never skipped. It stops the check, which says where it is.
 7. A phrase or a required type that has one of the marks of a list, which README.md gives for each,
    stops the check. It's never taken as one item.
+8. Two stray quotes in the same column never join complete rows into one, in any of the files.
 
 ## Other rules
 - A word is a run of letters and digits, with their accents, so "11 kV" doesn't match "11kV". Greek
@@ -54,6 +52,8 @@
 - A blank cell in a needed column is refused, and never means "all". A wholly blank row is ignored.
 - Text in a column with no heading is refused, unless it's to the left of all the headings, as row
   numbers are.
+- A heading is refused like any other cell if it may be joined rows. For that rule a cell's lines
+  end at LF or CR, and columns with no heading count too.
 - A row that has all the needed headings again is refused, so two files can't simply be joined. So
   are two columns with the same heading, even extra ones.
 - A task has one crew and one shift. For more, repeat its row, and each is judged and counted alone.

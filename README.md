@@ -52,12 +52,27 @@ break, or another script's comma or semicolon inside it. Write `Confined Space; 
 break next to a `;` is fine. No other mark is noticed: `Lockout/Tagout` and `Entry & Gas` are each
 one type, which one permit covers.
 
+**A cell that may be several rows.** Two stray quotes in one column, such as these, would make all
+that's between them one cell, and T2 would never be judged:
+
+    T1,Steel,day,"Sweep yard
+    T2,Drainage,night,Welding pipe 6"
+
+So in any file and any column, even an extra one, a cell of several lines is refused if both hold:
+- Its first line has at least as many plain commas as there are columns to its right.
+- Its last line has at least as many plain commas as there are columns to its left.
+
+This can refuse an honest cell, such as a description in the fourth and last column whose last line
+has three commas. Put such a cell on one line.
+
 ## What's proved, and what's only tested
 
 The proofs run from the text of the three files to the printed report and the exit code:
 - **Reading.** Unless a file is refused, it's valid CSV, and every row of it that isn't blank is
   read, with each value taken from its own column. Nothing else is read in. No text is left without
   a heading, unless it's to the left of them all.
+- **Stray quotes.** No file is accepted that has a cell, even a heading, that may be several rows by
+  the rule above.
 - **The table.** A phrase keeps all the types that it's listed with, and gets no others.
 - **The search.** A phrase is found exactly when its words are among the description's, side by side
   and in order, even where it overlaps another.
@@ -80,6 +95,7 @@ These are only tested too:
 - That a valid file is accepted, and which problem and line are reported for one that isn't. So is
   refusing a repeated heading, a second row of headings, or a phrase or a type that looks like a
   list.
+- That two stray quotes in one column always leave a cell that the rule above refuses.
 - The rest of the report: the description, the phrases and their order, the phrases after "for", the
   permits after "by", and the failed tasks in the summary.
 - Reading the arguments, speed, and that the program ends without a panic. The proofs say nothing

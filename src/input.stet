@@ -6,13 +6,14 @@ import ./cross_check { Task }
 import ./hazards { Hazard, Phrase }
 import ./names { Name, is_blank }
 import ./permits { Permit, Register }
-import ./sheet { Row, Sheet, has_no_joined_rows }
+import ./sheet { Damage, Row, Sheet, has_no_joined_rows }
 
 // `line` is none for a problem with the whole file.
 pub data Invalid { line: Int?, problem: Problem }
 
 pub type Problem =
   | bad_csv(csv.ErrorKind)
+  | joined_rows
   | no_column(Text)
   | headings_again
   | stray_text(Text)
@@ -28,6 +29,7 @@ pub type Problem =
 pub fn Problem.message(self) -> Text {
   match self {
     :bad_csv(kind) => "{kind.message()}"
+    :joined_rows => "a stray quote may have joined rows; if the cell is meant, put it on one line"
     :no_column(column) => "there's no \"{column}\" column"
     :headings_again => "the headings are repeated here, but a file has only one list"
     :stray_text(typed) => "\"{typed}\" has no heading, so it wouldn't be checked"
@@ -200,7 +202,7 @@ fn permit_in(row: Row) -> Permit {
 }
 
 fn open(text: Str, columns: [Text]) -> Sheet {
-  sheet = Sheet.of(text) catch e { fail bad_csv(e) }
+  sheet = Sheet.of(text) catch e { fail damaged(e) }
   for column in columns {
     if not sheet.headings.has(column) { fail Invalid { line: none, problem: :no_column(column) } }
   }
@@ -210,7 +212,7 @@ fn open(text: Str, columns: [Text]) -> Sheet {
 
 // This is called once the rows are read, since a problem in one of them is earlier in the file.
 fn refuse_damage(sheet: Sheet) {
-  if sheet.damage is some(error) { fail bad_csv(error) }
+  if sheet.damage is some(damage) { fail damaged(damage) }
 }
 
 // Fails if the row shows that the headings don't describe the file.
@@ -222,8 +224,11 @@ fn refuse_misplaced(row: Row, columns: [Text]) {
   if row.stray_text() is some(typed) { fail bad_row(row, :stray_text(unicode.trim(typed))) }
 }
 
-fn bad_csv(error: csv.ParseError) -> Invalid {
-  Invalid { line: error.line, problem: :bad_csv(error.kind) }
+fn damaged(damage: Damage) -> Invalid {
+  match damage {
+    :bad_csv(error) => Invalid { line: error.line, problem: :bad_csv(error.kind) }
+    :joined_rows(line) => Invalid { line, problem: :joined_rows }
+  }
 }
 
 fn bad_row(row: Row, take problem: Problem) -> Invalid { Invalid { line: row.line, problem } }

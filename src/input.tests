@@ -413,3 +413,30 @@ test "two stray quotes in one column never join rows, even from among the headin
   expect refused_lines(rows.map(cells => cells.join(",")).join(ending))
     == List.filled(3, some(opened + 1))
 }
+
+test "a cell of several lines is refused exactly when it has the commas of two rows" {
+  at = each(0..6)
+  (first_commas, last_commas) = (each(0..7), each(0..7))
+  between = each("\n", "\r\n", "\r", "\n\n", "\n,,,,,,\n")
+
+  var cells: List<Text> = ["1", "T1", "A", "day", "Weld", "note"]
+  cells[at] = "\"x{",".repeat(first_commas)}{between}{",".repeat(last_commas)}\""
+  text = ",id,crew,shift,description,note\n{cells.join(",")}\n"
+  if first_commas >= 5 - at and last_commas >= at {
+    expect read_tasks(text) fails Invalid { line: 2, problem: :joined_rows }
+  } else {
+    expect read_tasks(text).size == 1
+  }
+}
+
+test "only plain commas and the file's own line ends can show that rows were joined" {
+  expect task_problem("T1,A,day,\"Sweep\nT2，A，day，Weld\"") is none
+  expect task_problem("T1,A,day,\"Sweep\u{2028}T2,A,day,Weld\"") is none
+  expect task_problem("T1,A,day,\"Sweep\nT2,A,day,Weld\u{2028}pipe 6\"") == (2, :joined_rows)
+}
+
+test "joined rows are reported in their turn" {
+  joined = "T2,A,day,\"Sweep\nT3,A,day,Weld 6\"\n"
+  expect task_problem("T1,,day,Weld\n{joined}") == (2, :blank("crew"))
+  expect task_problem("T1,A,day,\"Weld\nit\"\n{joined}T4,,day,\"Weld") == (4, :joined_rows)
+}

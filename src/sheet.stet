@@ -8,10 +8,14 @@ pub data Row { line: Size, headings: Frozen<List<Text>>, cells: List<Text> }
 
 // If the text has `damage`, `rows` has those that come before it, so that a reader can report the
 // first problem in the file. Headings are kept as their `names.key_of`.
-pub data Sheet { headings: List<Text>, rows: List<Row>, damage: csv.ParseError? }
+pub data Sheet { headings: List<Text>, rows: List<Row>, damage: Damage? }
+
+pub type Damage = bad_csv(csv.ParseError) | joined_rows(line: Size)
 
 data Record { line: Size, cells: List<Text> }
-data Records { list: List<Record>, damage: csv.ParseError? }
+data Records { list: List<Record>, damage: Damage? }
+
+const line_ends = ascii_set("\r\n")
 
 // True if the text is valid CSV, and the sheet has each of its rows that isn't blank, in order.
 pub spec fn Sheet.is_all_of(self, text: Str) -> Bool {
@@ -75,7 +79,9 @@ spec fn Sheet.has_rows(self, filled: [List<Text>]) -> Bool {
 
 // The first row that isn't blank has the headings. Fails if they can't be read.
 pub fn Sheet.of(text: Str) -> Sheet {
-  claim if succeeds and result.damage is none { result.is_all_of(text) }
+  claim if succeeds and result.damage is none {
+    result.is_all_of(text) and has_no_joined_rows(text)
+  }
 
   Records { list, damage } = records_in(text)
   from_filled(drop_blanks(list), damage)
@@ -89,9 +95,13 @@ fn drop_blanks(take records: List<Record>) -> List<Record> {
   records
 }
 
-fn from_filled(take records: List<Record>, damage: csv.ParseError?) -> Sheet {
+fn from_filled(take records: List<Record>, damage: Damage?) -> Sheet {
   claim if succeeds and result.damage is none {
     damage is none and result.has_rows((old records).map(record => record.cells))
+  }
+
+  claim if succeeds and result.damage is none {
+    every record in old records { not could_be_several_rows(record.cells) }
   }
 
   if records.is_empty() {
@@ -106,11 +116,12 @@ fn from_filled(take records: List<Record>, damage: csv.ParseError?) -> Sheet {
     invariant rows.size == at
 
     if record.cells.size != headings.size {
-      return Sheet {
-        headings,
-        rows,
-        damage: csv.ParseError { line: record.line, kind: :wrong_cell_count },
-      }
+      error = csv.ParseError { line: record.line, kind: :wrong_cell_count }
+      return Sheet { headings, rows, damage: :bad_csv(error) }
+    }
+
+    if looks_joined(record.cells) {
+      return Sheet { headings, rows, damage: :joined_rows(record.line) }
     }
 
     rows.push(Row { line: record.line, headings: shared_headings, cells: record.cells })
@@ -170,7 +181,7 @@ fn records_in(text: Str) -> Records {
       csv.table_of(body, ',')[..list.size],
     )
 
-    has_row = reader.next() catch e { return Records { list, damage: e } }
+    has_row = reader.next() catch e { return Records { list, damage: :bad_csv(e) } }
     if not has_row { return Records { list, damage: none } }
     list.push(Record { line: reader.line, cells: reader.row })
   }
@@ -180,13 +191,33 @@ fn records_in(text: Str) -> Records {
 fn headings_in(record: Record) -> List<Text> {
   claim if succeeds { result == record.cells.map(typed => names.key_of(typed)) }
 
+  if looks_joined(record.cells) { fail Damage.joined_rows(record.line) }
   headings = record.cells.map(typed => names.key_of(typed))
   var seen = Set<Text>()
   for heading in headings {
     if not heading.is_empty() and not seen.add(heading) {
-      fail csv.ParseError { line: record.line, kind: :duplicate_column }
+      fail Damage.bad_csv(csv.ParseError { line: record.line, kind: :duplicate_column })
     }
   }
 
   headings
 }
+
+// Two stray quotes in one column make valid CSV, with all that's between them in one cell. That
+// cell's first line has the rest of one row, and its last line the start of another.
+fn looks_joined(cells: [Text]) -> Bool {
+  claim result == could_be_several_rows(cells)
+
+  for at, typed in cells {
+    first_end = typed.bytes.find_in(line_ends) else continue
+    last_end = typed.bytes.find_last_where(byte => line_ends.has(byte)) else panic("it has one")
+    if comma_count(typed.bytes[..first_end]) >= cells.size - 1 - at
+        and comma_count(typed.bytes[last_end + 1..]) >= at {
+      return true
+    }
+  }
+
+  false
+}
+
+fn comma_count(typed: [u8]) -> Int { typed.count(byte => byte == ',') }
