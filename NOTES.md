@@ -5,18 +5,6 @@
   that Unicode calls a comma or a semicolon. The ticket on lists names them only for types, and
   wants other files read as before. But a list of phrases with an Ethiopic `፣` would otherwise be
   one phrase, and let a task pass.
-- **Is a shift a name or a span of hours?** The spec doesn't say. Here it's a name, and a permit
-  lists the shifts that it includes. So a permit for `06:00-18:00` doesn't cover `08:00-12:00`.
-- **Does punctuation break a phrase?** Here it doesn't, since a missed hazard is worse than a false
-  alarm. "hot work" is found in "hot-work", and also in "It's hot. Work indoors."
-- **Do permits expire?** The spec speaks only of the day's files, so every permit in the file
-  counts. A column for a date or a status is ignored like any other extra column, so a permit that's
-  marked "revoked" still covers its tasks.
-- **Should accents count?** Here they do, so "échafaudage" is missed in "ECHAFAUDAGE" unless the
-  table lists both. Ignoring them would raise false alarms in languages such as Vietnamese.
-- **How alike must two names be?** Here punctuation counts, so `P-1` with a hyphen and `P–1` with a
-  dash are two permits, and may have two types. Turkish `Işık` and `IŞIK` are two crews, since
-  pairing them would also give crew `Kır` the permits of crew `Kir`.
 
 ## Rules that must always hold
 1. A task passes exactly when, for every permit type that its phrases require, some permit of that
@@ -32,8 +20,18 @@
 8. Two stray quotes in the same column never join complete rows into one, in any of the files.
 
 ## Other rules
-- A word is a run of letters and digits, with their accents, so "11 kV" doesn't match "11kV". Greek
-  accents don't count, since capitals drop them.
+- A shift is a name, and a permit lists the shifts that it includes. So a permit for `06:00-18:00`
+  doesn't cover `08:00-12:00`.
+- Every permit in the file counts. A column for a date or a status is ignored like any other extra
+  column.
+- Punctuation counts in names and ids, so `P-1` with a hyphen and `P–1` with a dash are two permits,
+  and may have two types. Turkish `Işık` and `IŞIK` are two crews, since pairing them would also
+  give crew `Kır` the permits of crew `Kir`.
+- Punctuation in a description doesn't break a phrase, since a missed hazard is worse than a false
+  alarm. "hot work" is found in "hot-work", and also in "It's hot. Work indoors."
+- A word is a run of letters and digits, so "11 kV" doesn't match "11kV".
+- Accents count, since ignoring them would raise false alarms in languages such as Vietnamese. Greek
+  ones don't, since capitals drop them.
 - An apostrophe separates words, even U+02BC, which Unicode calls a letter. Stretching an Arabic
   word doesn't change it.
 - In a script that's written without spaces, such as Chinese, Japanese or Thai, each letter counts

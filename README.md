@@ -33,9 +33,13 @@ extra column and be ignored.
 
 Phrases match whole words in any case, whatever spaces or punctuation are between the words. So
 "hot work" is found in "HOT-WORK" but not in "hot works". **List each form that people write,** as
-in `weld; welds; welding`. Crews, shifts and permit types are names, which have to be spelled alike
-in each file, apart from case and extra spaces. A name with Turkish İ or ı has to keep that letter's
-case too.
+in `weld; welds; welding`. Accents count, apart from Greek ones, so list both "échafaudage" and
+"echafaudage". Crews, shifts and permit types are names, which have to be spelled alike in each
+file, apart from case and extra spaces. A name with Turkish İ or ı has to keep that letter's case
+too.
+
+**Every permit in the file counts.** One that's marked revoked or expired in an extra column still
+covers its tasks, so take its row out.
 
 ## What's refused because it may be several things
 
