@@ -1,15 +1,15 @@
 # Notes
 
 ## Open questions
-- **Do all scripts' commas count in a phrase?** Here they do, as in a required type: any punctuation
-  that Unicode calls a comma or a semicolon. The ticket on lists names them only for types, and
-  wants other files read as before. But a list of phrases with an Ethiopic `፣` would otherwise be
-  one phrase, and let a task pass.
+- **Is a status with a comma, such as `Active, extended`, a list?** Here it isn't: as in a permit's
+  other cells, only `;` makes a list. So it's one status that isn't `active`, and it withdraws the
+  permit. The report shows it, and no task can pass by it.
 
 ## Rules that must always hold
 1. A task passes exactly when, for every permit type that its phrases require, some permit of that
-   type names its crew and includes its shift.
-2. One permit never counts as two different types.
+   type is in force, names its crew and includes its shift.
+2. One permit never counts as two different types. Even a row that isn't in force can't give it a
+   second one.
 3. A failing task's report names every missing permit type, and none that's covered.
 4. Every hazard phrase that's in a description as whole words is found, whatever its case, even
    where it overlaps another. Part of a word is never a match.
@@ -18,15 +18,28 @@
 7. A phrase or a required type that has one of the marks of a list, which README.md gives for each,
    stops the check. It's never taken as one item.
 8. Two stray quotes in the same column never join complete rows into one, in any of the files.
+9. No task is ever covered by a withdrawn permit, or by a row whose dates leave out the day,
+   whatever the rows' order.
+10. The day comes only from `--date`, and never from the clock. A file with a date column is never
+    checked without a day, nor a day against a file that lacks one of the two.
+11. Without `--date`, and with no `status`, `valid from` or `valid until` column, every permit
+    counts, and the report says nothing about days or about what's in force.
 
 ## Other rules
 - A shift is a name, and a permit lists the shifts that it includes. So a permit for `06:00-18:00`
   doesn't cover `08:00-12:00`.
-- Every permit in the file counts. A column for a date or a status is ignored like any other extra
-  column.
+- `active` and `issued` mean that a permit stands. Any other status, in any of its rows, withdraws
+  all of them, whatever that row's own crews, shifts and dates.
+- A row covers from its first day to its last, both included. Only the day on which a shift begins
+  counts, so a night shift is covered by a permit that ends that day.
+- A date is a real day written as YYYY-MM-DD, in the years 0000 to 9999. Spaces and invisible
+  characters may pad it in a cell, but not in `--date`.
+- Under a MISSING line, a `not in force` line lists the permits that would have covered the type but
+  for their status or dates. Each is listed once, by its nearest row, and ties go by the file's
+  order. A withdrawn one shows the status of its first withdrawing row. Three are shown at most.
 - Punctuation counts in names and ids, so `P-1` with a hyphen and `P–1` with a dash are two permits,
-  and may have two types. Turkish `Işık` and `IŞIK` are two crews, since pairing them would also
-  give crew `Kır` the permits of crew `Kir`.
+  and may have two types, and withdrawing one leaves the other. Turkish `Işık` and `IŞIK` are two
+  crews, since pairing them would also give crew `Kır` the permits of crew `Kir`.
 - Punctuation in a description doesn't break a phrase, since a missed hazard is worse than a false
   alarm. "hot work" is found in "hot-work", and also in "It's hot. Work indoors."
 - A word is a run of letters and digits, so "11 kV" doesn't match "11kV".
@@ -44,6 +57,8 @@
   blank.
 - Negation isn't understood: "no hot work" requires a hot work permit.
 - A phrase that's listed more than once requires all the types that it's listed with.
+- All scripts' commas count in a phrase, as in a required type: any punctuation that Unicode calls a
+  comma or a semicolon.
 - A sign such as `/` or `+` is refused even at the start or end of a phrase, but a tab there is only
   padding. A raised `⁺`, as in "Cr⁶⁺", isn't such a sign.
 - A phrase with no words is refused, and so is a hazard table with no phrases.
@@ -56,7 +71,8 @@
   are two columns with the same heading, even extra ones.
 - A task has one crew and one shift. For more, repeat its row, and each is judged and counted alone.
 - A permit covers each of its crews on each of its shifts, for any number of tasks. It may have
-  several rows, each of which stands alone, but it's refused if they give it different types.
+  several rows, each with its own crews, shifts and dates, but it's refused if they give it
+  different types.
 - A day with no tasks passes, and a permit that no task needs is ignored.
 - The first problem in a file stops the check, and no report is printed.
 - Tasks are reported in the file's order, and phrases in the table's. A description is shown on one
