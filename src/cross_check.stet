@@ -15,14 +15,18 @@ pub fn Requirement.is_missing(self) -> Bool { @covered_by.is_empty() }
 pub fn Assessment.passes(self) -> Bool { not @requirements.any(needed => needed.is_missing()) }
 
 // The spec's rule, written apart from the code that it checks.
-spec fn authorizes(permit: Permit, permit_type: Name, task: Task) -> Bool {
+spec fn authorizes(permit: Permit, permit_type: Name, task: Task, register: Register) -> Bool {
+  register.has_in_force(permit) and is_for(permit, permit_type, task)
+}
+
+spec fn is_for(permit: Permit, permit_type: Name, task: Task) -> Bool {
   permit.permit_type.key == permit_type.key
     and (any crew in permit.crews { crew.key == task.crew.key })
     and (any shift in permit.shifts { shift.key == task.shift.key })
 }
 
 spec fn has_permit(task: Task, permit_type: Name, register: Register) -> Bool {
-  any permit in register.permits { authorizes(permit, permit_type, task) }
+  any permit in register.permits { authorizes(permit, permit_type, task, register) }
 }
 
 spec fn may_start(task: Task, found: [Hazard], register: Register) -> Bool {
@@ -58,10 +62,13 @@ fn requirement(task: Task, permit_type: Name, register: Register) -> Requirement
   claim result.permit_type == permit_type
   claim result.is_missing() == not has_permit(task, permit_type, register)
   claim every permit in result.covered_by {
-    register.permits.has(permit) and authorizes(permit, permit_type, task)
+    register.permits.has(permit) and authorizes(permit, permit_type, task, register)
   }
 
-  covered_by = register.permits.filter(permit => permit.covers(permit_type, task.crew, task.shift))
+  covered_by = register.permits.filter(permit => {
+    permit.covers(permit_type, task.crew, task.shift) and register.is_in_force(permit)
+  })
+
   Requirement { permit_type, covered_by }
 }
 
@@ -82,10 +89,11 @@ pub fn assess(task: Task, found: [Hazard], register: Register) -> Assessment {
       and needed.is_missing() == not has_permit(task, needed.permit_type, register)
   }
 
-  // Nobody is sent to work on a permit that was never issued, or is for something or someone else.
+  // Nobody is sent to work on a permit that was never issued, isn't in force, or is for something
+  // or someone else.
   claim every needed in result.requirements {
     every permit in needed.covered_by {
-      register.permits.has(permit) and authorizes(permit, needed.permit_type, task)
+      register.permits.has(permit) and authorizes(permit, needed.permit_type, task, register)
     }
   }
 

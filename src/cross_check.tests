@@ -37,6 +37,24 @@ test "every missing type is named, once" {
   expect assessment.missing() == ["Hot", "Gas", "Rescue"]
 }
 
+fn marked(status: Str, entry: Permit) -> Permit { Permit { ..entry, status: name(status) } }
+
+test "only an active or issued permit covers a task" {
+  found = [hazard("weld", ["Hot"])]
+  issued = permit("P1", "Hot", ["Alpha"], ["day"])
+  expect assessed(found, [marked(each("active", " ISSUED ", "Act\u{ad}ive"), issued)]).passes()
+
+  other = each("Revoked", "Inactive", "Not issued", "Active?", "Active, extended", "Approved")
+  expect assessed(found, [marked(other, issued)]).missing() == ["Hot"]
+}
+
+test "any row withdraws the whole of its own permit, wherever it is" {
+  var issued = ["P1", "P2"].map(id => marked("Active", permit(id, "Hot", ["Alpha"], ["day"])))
+  issued.insert(each(0..=2), marked("Revoked", permit("p1", "Hot", ["Bravo"], ["night"])))
+  [needed] = assessed([hazard("weld", ["Hot"])], issued).requirements else panic("one is required")
+  expect needed.covered_by.map(by => by.id.text) == ["P2"]
+}
+
 test "the crew from one permit and the shift from another don't add up" {
   issued = [
     permit("P1", "Hot", ["Alpha"], ["night"]),

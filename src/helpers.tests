@@ -10,6 +10,7 @@ pub fn permit(id: Str, permit_type: Str, crews: [Str], shifts: [Str]) -> Permit 
     permit_type: name(permit_type),
     crews: crews.map(crew => name(crew)),
     shifts: shifts.map(shift => name(shift)),
+    status: none,
   }
 }
 

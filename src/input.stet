@@ -73,6 +73,11 @@ spec fn is_permit_of(row: Row, permit: Permit) -> Bool {
     and has_names(row, "type", [permit.permit_type])
     and has_names(row, "crews", permit.crews)
     and has_names(row, "shifts", permit.shifts)
+    and if permit.status is some(status) {
+      has_names(row, "status", [status])
+    } else {
+      not row.headings.has("status")
+    }
 }
 
 pub fn read_hazards(text: Str) -> hazards.Table {
@@ -198,6 +203,7 @@ fn permit_in(row: Row) -> Permit {
     permit_type: one_name(row, "type"),
     crews: name_list(row, "crews"),
     shifts: name_list(row, "shifts"),
+    status: if row.headings.has("status") { one_name(row, "status") } else { none },
   }
 }
 

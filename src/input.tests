@@ -150,6 +150,21 @@ test "a permit needs one type, and a blank never means every crew or shift" {
   expect permit_problem("P1,Hot,A,") == (2, :blank("shifts"))
 }
 
+fn status_problem(rows: Str) -> (Int?, Problem)? {
+  problem_in(() => { _ = read_permits("id,type,crews,shifts,Status\n{rows}") })
+}
+
+test "a status is one name, and a blank never means active" {
+  expect status_problem("P1,Hot,A,day,{each("Active", " On hold ", "Active;")}") is none
+  expect status_problem("P1,Hot,A,day,{each("", " \u{200b}", ";")}") == (2, :blank("status"))
+  expect status_problem("P1,Hot,A,day,Active; Revoked") == (2, :several_names("status"))
+}
+
+test "a withdrawn row is checked like any other" {
+  expect status_problem("P1,Hot,,day,Closed") == (2, :blank("crews"))
+  expect status_problem("P1,Hot,A,day,Closed\nP1,Gas,A,day,Active") == (3, :two_types("P1", "Hot"))
+}
+
 test "an invisible character can't give a permit a second type, or fill a blank cell" {
   expect permit_problem("P1,Hot,A,day\nP1\u{200b},Gas,A,day")
     == (3, :two_types("P1\u{200b}", "Hot"))

@@ -11,7 +11,7 @@ import ./report
 data Options {
   hazards: cli.File,  // CSV with the columns phrase, requires
   tasks: cli.File,    // CSV with the columns id, crew, shift, description
-  permits: cli.File,  // CSV with the columns id, type, crews, shifts
+  permits: cli.File,  // CSV with the columns id, type, crews, shifts, and perhaps status
 }
 
 Options is cli.Cli { hazards as "HAZARDS", tasks as "TASKS", permits as "PERMITS" }

@@ -57,6 +57,14 @@ test "it fails when any task lacks one, and still reports the rest" with scenari
   })
 }
 
+test "a withdrawn permit lets no task pass" with scenarios {
+  (status, exit_code) = each(("Active", 0), ("Revoked", 1))
+  with_site(() => {
+    write_file("permits.csv", "id,type,crews,shifts,status\nP1,Hot,Alpha,day,{status}\n")
+    expect run_command(all_files).exit_code == exit_code
+  })
+}
+
 fn refusal(message: Str) -> CommandResult {
   CommandResult { exit_code: 2, stderr: "permit-check: {message}\n" }
 }

@@ -1,20 +1,44 @@
 // The permits that have been issued.
 import ./names { Name }
 
-// Covers each of its crews on each of its shifts.
-pub data Permit { id: Name, permit_type: Name, crews: List<Name>, shifts: List<Name> }
+// Covers each of its crews on each of its shifts, while it's in force. `status` is none if the file
+// has no such column.
+pub data Permit {
+  id: Name,
+  permit_type: Name,
+  crews: List<Name>,
+  shifts: List<Name>,
+  status: Name?,
+}
 
 // A permit may have several entries, such as one for each crew.
-pub type Register { pub readonly permits: List<Permit> = [] }
+pub type Register { pub readonly permits: List<Permit> = [], withdrawals: Map<Text, Name> = Map() }
   // One permit never has two types.
   claim every a in @permits {
     every b in @permits { not conflicts(a, b) }
   }
 
+  // `withdrawals` saves a search of the whole register for each entry.
+  claim every id: Text { @withdrawals.get(id) == withdrawal_of(id, @permits) }
+
 pub data TwoTypes { earlier_type: Name }
 
 spec fn conflicts(a: Permit, b: Permit) -> Bool {
   a.id.key == b.id.key and a.permit_type.key != b.permit_type.key
+}
+
+// The status of the first entry that withdraws the permit with this id's key.
+spec fn withdrawal_of(id: Str, entries: [Permit]) -> Name? {
+  entries.first_where(entry => entry.id.key == id and entry.withdraws())?.status
+}
+
+pub spec fn Permit.withdraws(self) -> Bool {
+  @status is some(status) and status.key != "active" and status.key != "issued"
+}
+
+// The rule, written apart from the code that it checks.
+pub spec fn Register.has_in_force(self, permit: Permit) -> Bool {
+  not any entry in @permits { entry.id.key == permit.id.key and entry.withdraws() }
 }
 
 pub fn Register.new() -> Register { Register {} }
@@ -30,9 +54,22 @@ pub fn Register.add(edit self, permit: Permit) {
     }
   }
 
+  if permit.status is some(status) and not stands(status) and not @withdrawals.has(permit.id.key) {
+    @withdrawals[permit.id.key] = status
+  }
+
   @permits.push(permit)
 }
 
+fn stands(status: Name) -> Bool { status.key is "active" | "issued" }
+
+pub fn Register.is_in_force(self, permit: Permit) -> Bool {
+  claim result == @has_in_force(permit)
+
+  not @withdrawals.has(permit.id.key)
+}
+
+// This says nothing about whether the permit is in force.
 pub fn Permit.covers(self, permit_type: Name, crew: Name, shift: Name) -> Bool {
   @permit_type.key == permit_type.key
     and @crews.any(named => named.key == crew.key)
