@@ -2,7 +2,7 @@ import ./helpers { hazard, name, permit }
 
 // Assesses a task for crew Alpha on the day shift.
 fn assessed(found: [Hazard], issued: [Permit]) -> Assessment {
-  var register = Register.new()
+  var register = Register.new(none)
   for entry in issued { register.add(entry) }
   task = Task { id: name("T1"), crew: name("Alpha"), shift: name("day"), description: "Work" }
   assess(task, found, register)

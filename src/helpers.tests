@@ -1,6 +1,7 @@
+import time { Date }
 import ./hazards { Hazard, Phrase }
 import ./names { Name }
-import ./permits { Permit }
+import ./permits { Period, Permit }
 
 pub fn name(typed: Str) -> Name { Name.of(typed) else panic("a test's name is blank") }
 
@@ -11,7 +12,14 @@ pub fn permit(id: Str, permit_type: Str, crews: [Str], shifts: [Str]) -> Permit 
     crews: crews.map(crew => name(crew)),
     shifts: shifts.map(shift => name(shift)),
     status: none,
+    period: none,
   }
+}
+
+pub fn day(typed: Str) -> Date { Date.parse(typed) else panic("a test's date isn't one") }
+
+pub fn dated(first: Str, last: Str, entry: Permit) -> Permit {
+  Permit { ..entry, period: Period { first: day(first), last: day(last) } }
 }
 
 pub fn hazard(phrase: Str, permit_types: [Str]) -> Hazard {

@@ -1,11 +1,12 @@
 // Reads the three CSV files. A row that can't be understood is a failure, since skipping it could
 // let a task pass.
 import csv
+import time { Date }
 import unicode
 import ./cross_check { Task }
 import ./hazards { Hazard, Phrase }
 import ./names { Name, is_blank }
-import ./permits { Permit, Register }
+import ./permits { Period, Permit, Register }
 import ./sheet { Damage, Row, Sheet, has_no_joined_rows }
 
 // `line` is none for a problem with the whole file.
@@ -23,6 +24,10 @@ pub type Problem =
   | ambiguous_phrase(Text)
   | ambiguous_type(Text)
   | two_types(id: Text, earlier_type: Text)
+  | no_date_columns(List<Text>)
+  | no_day
+  | bad_date(Text)
+  | ends_before_start(first: Date, last: Date)
   | no_phrases
   | too_many_phrases
 
@@ -41,6 +46,11 @@ pub fn Problem.message(self) -> Text {
     :ambiguous_type(permit_type) => "\"{permit_type}\" looks like a list; put ; between types"
     :two_types(id, earlier_type) =>
       "permit {id} is already listed as {earlier_type}, and a permit has only one type"
+    :no_date_columns(columns) =>
+      "there's no \"{columns.join("\" or \"")}\" column, which --date needs"
+    :no_day => "the permits have dates, so give --date with the day to check them for"
+    :bad_date(typed) => "\"{typed}\" isn't a real day written as YYYY-MM-DD"
+    :ends_before_start(first, last) => "the row ends on {last}, before it starts on {first}"
     :no_phrases => "there are no hazard phrases, so every task would pass"
     :too_many_phrases => "there are too many phrases to search for"
   }
@@ -51,6 +61,7 @@ const list_separator: u8 = ';'
 const hazard_columns: List<Text> = ["phrase", "requires"]
 const task_columns: List<Text> = ["id", "crew", "shift", "description"]
 const permit_columns: List<Text> = ["id", "type", "crews", "shifts"]
+const date_columns: List<Text> = ["valid from", "valid until"]
 
 // True if the cell in this column has some names, and they're `listed`.
 spec fn has_names(row: Row, column: Str, listed: [Name]) -> Bool {
@@ -58,6 +69,10 @@ spec fn has_names(row: Row, column: Str, listed: [Name]) -> Bool {
     and not listed.is_empty()
     and listed.size == split_list(typed).size
     and every at, item in split_list(typed) { Name.of(item) == listed[at] }
+}
+
+spec fn has_date(row: Row, column: Str, day: Date) -> Bool {
+  row.get(column) is some(typed) and Date.parse(names.trim(typed)) == day
 }
 
 spec fn is_task_of(row: Row, task: Task) -> Bool {
@@ -77,6 +92,11 @@ spec fn is_permit_of(row: Row, permit: Permit) -> Bool {
       has_names(row, "status", [status])
     } else {
       not row.headings.has("status")
+    }
+    and if permit.period is some(period) {
+      has_date(row, "valid from", period.first) and has_date(row, "valid until", period.last)
+    } else {
+      not row.headings.has("valid from") and not row.headings.has("valid until")
     }
 }
 
@@ -134,7 +154,14 @@ pub fn read_tasks(text: Str) -> List<Task> {
   tasks
 }
 
-pub fn read_permits(text: Str) -> Register {
+// The file has to have dates if there's a `day`, and can't if there isn't.
+pub fn read_permits(text: Str, day: Date? = none) -> Register {
+  claim if succeeds {
+    result.day == day
+      and Sheet.of(text).headings.has("valid from") == (day is not none)
+      and Sheet.of(text).headings.has("valid until") == (day is not none)
+  }
+
   // Unless the file is refused, each of its rows is one entry in the register.
   claim if succeeds {
     Sheet.of(text).is_all_of(text)
@@ -149,9 +176,10 @@ pub fn read_permits(text: Str) -> Register {
   claim if succeeds { has_no_joined_rows(text) }
 
   sheet = open(text, permit_columns)
-  var register = Register.new()
+  check_date_columns(sheet, day)
+  var register = Register.new(day)
   for at, row in sheet.rows {
-    invariant register.permits.size == at
+    invariant register.permits.size == at and register.day == day
     invariant every i in 0..at { is_permit_of(sheet.rows[i], register.permits[i]) }
 
     permit = permit_in(row)
@@ -204,7 +232,16 @@ fn permit_in(row: Row) -> Permit {
     crews: name_list(row, "crews"),
     shifts: name_list(row, "shifts"),
     status: if row.headings.has("status") { one_name(row, "status") } else { none },
+    period: period_in(row),
   }
+}
+
+fn period_in(row: Row) -> Period? {
+  if not date_columns.any(column => row.headings.has(column)) { return none }
+  first = date(row, "valid from")
+  last = date(row, "valid until")
+  if last < first { fail bad_row(row, :ends_before_start(first, last)) }
+  Period { first, last }
 }
 
 fn open(text: Str, columns: [Text]) -> Sheet {
@@ -214,6 +251,15 @@ fn open(text: Str, columns: [Text]) -> Sheet {
   }
 
   sheet
+}
+
+fn check_date_columns(sheet: Sheet, day: Date?) {
+  absent = date_columns.filter(column => not sheet.headings.has(column))
+  if day is none {
+    if absent != date_columns { fail Invalid { line: none, problem: :no_day } }
+  } else if not absent.is_empty() {
+    fail Invalid { line: none, problem: :no_date_columns(absent) }
+  }
 }
 
 // This is called once the rows are read, since a problem in one of them is earlier in the file.
@@ -269,6 +315,13 @@ fn one_name(row: Row, column: Str) -> Name {
 
   [only] = name_list(row, column) else fail bad_row(row, :several_names(column))
   only
+}
+
+fn date(row: Row, column: Str) -> Date {
+  claim if succeeds { has_date(row, column, result) }
+
+  typed = names.trim(cell(row, column))
+  Date.parse(typed) else fail bad_row(row, :bad_date(typed))
 }
 
 fn required_types(row: Row) -> List<Name> {

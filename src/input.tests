@@ -1,4 +1,4 @@
-import ./helpers { hazard, name, permit }
+import ./helpers { dated, day, hazard, name, permit }
 
 const hazard_headings = "phrase,requires\n"
 const task_headings = "id,crew,shift,description\n"
@@ -163,6 +163,60 @@ test "a status is one name, and a blank never means active" {
 test "a withdrawn row is checked like any other" {
   expect status_problem("P1,Hot,,day,Closed") == (2, :blank("crews"))
   expect status_problem("P1,Hot,A,day,Closed\nP1,Gas,A,day,Active") == (3, :two_types("P1", "Hot"))
+}
+
+const dated_headings = "id,type,crews,shifts,Valid Until,VALID  FROM\n"
+
+fn read_dated(rows: Str) -> Register { read_permits("{dated_headings}{rows}", day("2027-01-07")) }
+
+fn date_problem(first: Str, last: Str) -> (Int?, Problem)? {
+  problem_in(() => { _ = read_dated("P1,Hot,A,day,{last},{first}") })
+}
+
+test "a row's dates are read from their own columns, and may be padded" {
+  padding = each("", " ", "\t", "\u{a0}", "\u{200e}")
+  expect read_dated("P1,Hot,A,day,9999-12-31{padding},{padding}2028-02-29").permits
+    == [dated("2028-02-29", "9999-12-31", permit("P1", "Hot", ["A"], ["day"]))]
+}
+
+test "a date has to be a real day, written as YYYY-MM-DD" {
+  typed = each(
+    "07/01/2027",
+    "2027-1-7",
+    "20270107",
+    "2027-02-29",
+    "2100-02-29",
+    "2027-04-31",
+    "2027-13-01",
+    "2027-01-00",
+    "+027-01-07",
+    "2027-01-07 06:00",
+    "2027-01-07T06:00:00Z",
+    "2027-01-07;",
+    "2027-01-07; 2027-01-08",
+    "２０２７-01-07",
+  )
+  expect date_problem(typed, "9999-12-31") == (2, :bad_date(typed))
+  expect date_problem("2000-01-01", typed) == (2, :bad_date(typed))
+}
+
+test "a blank date never means that there's no limit" {
+  expect date_problem(each("", " "), "2027-01-07") == (2, :blank("valid from"))
+  expect date_problem("2027-01-07", each("", "\u{200b}")) == (2, :blank("valid until"))
+}
+
+test "a row may last one day, but can't end before it starts" {
+  expect date_problem("2027-01-01", "2027-01-01") is none
+  expect date_problem("2027-01-01", "2026-12-31")
+    == (2, :ends_before_start(day("2027-01-01"), day("2026-12-31")))
+}
+
+test "a day needs both date columns, and either column needs a day, even with no rows" {
+  (column, other) = each(("valid from", "valid until"), ("valid until", "valid from"))
+  text = "id,type,crews,shifts,{column}\n"
+  expect read_permits(text) fails Invalid { line: none, problem: :no_day }
+  expect problem_in(() => { _ = read_permits(text, day("2027-01-07")) })
+    == (none, :no_date_columns([other]))
 }
 
 test "an invisible character can't give a permit a second type, or fill a blank cell" {

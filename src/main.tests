@@ -69,6 +69,89 @@ fn refusal(message: Str) -> CommandResult {
   CommandResult { exit_code: 2, stderr: "permit-check: {message}\n" }
 }
 
+const register_headings = "id,type,crews,shifts,valid from,valid until,status\n"
+
+// Runs the command with these options, on one task that needs a Hot Work permit unless others are
+// given.
+fn check_register(
+  options: Str,
+  permits: Str,
+  tasks: Str = "T1,Steel,day,Welding stair rails\n",
+) -> CommandResult {
+  write_file("hazards.csv", "phrase,requires\nwelding,Hot Work\nmanhole,Confined Space; Gas Test\n")
+  write_file("tasks.csv", "{task_headings}{tasks}")
+  write_file("permits.csv", permits)
+  run_command("{options} {all_files}".trim())
+}
+
+test "only the permits that are in force on the day cover a task" with scenarios {
+  with_site(() => {
+    rows = """
+      HW-1,Hot Work,Steel,day,2027-01-04,2027-01-06,Active
+      HW-2,Hot Work,Steel,day,2027-01-04,2027-01-07,ACTIVE
+      HW-3,Hot Work,Steel,day, 2027-01-07 ,2027-01-08,issued
+      HW-4,Hot Work,Steel,day,2027-01-07,2027-01-07,Revoked
+      """
+    stdout = """
+      Permits checked for 2027-01-07
+
+      PASS  T1 (crew Steel, shift day)
+            task:    Welding stair rails
+            phrases: "welding"
+            covered: Hot Work, by HW-2, HW-3
+
+      1 task: 1 passed, 0 failed
+
+      """
+    expect check_register("--date 2027-01-07", "{register_headings}{rows}")
+      == CommandResult { stdout }
+  })
+}
+
+test "the permits' dates and --date go together" with scenarios {
+  with_site(() => {
+    row = "HW-1,Hot Work,Steel,day,2027-01-04,2027-01-08"
+    expect check_register("", "{register_headings}{row},Active\n") == refusal(
+      "permits.csv: the permits have dates, so give --date with the day to check them for"
+    )
+    expect check_register("--date 2027-01-07", "id,type,crews,shifts,valid from,expiry\n{row}\n")
+      == refusal("permits.csv: there's no \"valid until\" column, which --date needs")
+    expect check_register("--date 2027-01-07", "id,type,crews,shifts\n") == refusal(
+      "permits.csv: there's no \"valid from\" or \"valid until\" column, which --date needs"
+    )
+  })
+}
+
+test "a --date that isn't a real day is quoted" with scenarios {
+  typed = each("07/01/2027", "2027-1-7", "2027-02-29", "2027-01-07T06:00", "today", "")
+  with_site(() => {
+    expect check_register("--date={typed}", register_headings)
+      == refusal("--date: \"{typed}\" isn't a real day written as YYYY-MM-DD")
+  })
+}
+
+test "a row that isn't in force is checked like any other" with scenarios {
+  (row, message) = each(
+    (
+      "GT-1,Gas Test,Drainage,night,2027-02-22,2027-02-29,Cancelled",
+      "\"2027-02-29\" isn't a real day written as YYYY-MM-DD",
+    ),
+    (
+      "GT-1,Gas Test,Drainage,night,2026-06-02,2026-06-01,Closed",
+      "the row ends on 2026-06-01, before it starts on 2026-06-02",
+    ),
+    (
+      "HW-1,Gas Test,Steel,day,2026-06-01,2026-06-02,Closed",
+      "permit HW-1 is already listed as Hot Work, and a permit has only one type",
+    ),
+  )
+  with_site(() => {
+    rows = "HW-1,Hot Work,Steel,day,2027-01-04,2027-01-08,Active\n{row}\n"
+    expect check_register("--date 2027-01-07", "{register_headings}{rows}")
+      == refusal("permits.csv, line 3: {message}")
+  })
+}
+
 test "a bad file is named, and no report is printed" with scenarios {
   with_site(() => {
     expect run_command("hazards.csv tasks.csv x.csv") == refusal("x.csv: no such file or folder")

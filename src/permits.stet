@@ -1,22 +1,34 @@
 // The permits that have been issued.
+import time { Date }
 import ./names { Name }
 
-// Covers each of its crews on each of its shifts, while it's in force. `status` is none if the file
-// has no such column.
+// Includes both days.
+pub data Period { first: Date, last: Date } where first <= last
+
+// Covers each of its crews on each of its shifts, while it's in force. `status` and `period` are
+// none if the file has no columns for them.
 pub data Permit {
   id: Name,
   permit_type: Name,
   crews: List<Name>,
   shifts: List<Name>,
   status: Name?,
+  period: Period?,
 }
 
-// A permit may have several entries, such as one for each crew.
-pub type Register { pub readonly permits: List<Permit> = [], withdrawals: Map<Text, Name> = Map() }
+// The permits as they stand on `day`. A permit may have several entries, such as one for each crew.
+pub type Register {
+  pub readonly day: Date?,
+  pub readonly permits: List<Permit> = [],
+  withdrawals: Map<Text, Name> = Map(),
+}
   // One permit never has two types.
   claim every a in @permits {
     every b in @permits { not conflicts(a, b) }
   }
+
+  // There are never dates without a day to check them against, or a day without dates.
+  claim every permit in @permits { (permit.period is none) == (@day is none) }
 
   // `withdrawals` saves a search of the whole register for each entry.
   claim every id: Text { @withdrawals.get(id) == withdrawal_of(id, @permits) }
@@ -38,13 +50,19 @@ pub spec fn Permit.withdraws(self) -> Bool {
 
 // The rule, written apart from the code that it checks.
 pub spec fn Register.has_in_force(self, permit: Permit) -> Bool {
-  not any entry in @permits { entry.id.key == permit.id.key and entry.withdraws() }
+  (not any entry in @permits { entry.id.key == permit.id.key and entry.withdraws() })
+    and if permit.period is some(period) {
+      @day is some(day) and period.first <= day <= period.last
+    }
 }
 
-pub fn Register.new() -> Register { Register {} }
+pub fn Register.new(day: Date?) -> Register { Register { day } }
 
 // Fails if the permit is already in the register as another type.
 pub fn Register.add(edit self, permit: Permit) {
+  require (permit.period is none) == (@day is none)
+
+  claim @day == old @day
   claim fails == any earlier in old @permits { conflicts(earlier, permit) }
   claim @permits == if fails { old @permits } else { old @permits + [permit] }
 
@@ -66,7 +84,10 @@ fn stands(status: Name) -> Bool { status.key is "active" | "issued" }
 pub fn Register.is_in_force(self, permit: Permit) -> Bool {
   claim result == @has_in_force(permit)
 
-  not @withdrawals.has(permit.id.key)
+  if @withdrawals.has(permit.id.key) { return false }
+  period = permit.period else return true
+  day = @day else panic("a register with dates has a day")
+  period.first <= day <= period.last
 }
 
 // This says nothing about whether the permit is in force.

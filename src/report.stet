@@ -1,5 +1,6 @@
 // The report for the morning briefing.
 import printf
+import time { Date }
 import ./cross_check { Assessment, Requirement }
 import ./hazards { Hazard }
 import ./names
@@ -13,23 +14,28 @@ spec fn reports(line: Str, needed: Requirement) -> Bool {
   }
 }
 
-pub fn render(assessments: [Assessment]) -> Text {
+pub fn render(assessments: [Assessment], day: Date? = none) -> Text {
   // The report has every line, in order, and nothing else.
-  claim result.bytes
-    == report_lines(assessments).flat_map(line => "{printf.replace_control_chars(line)}\n".bytes)
+  claim result.bytes == report_lines(assessments, day)
+    .flat_map(line => "{printf.replace_control_chars(line)}\n".bytes)
 
   // Text from the files mustn't be able to redraw the terminal and hide a failure.
   var report = ""
-  for line in report_lines(assessments) { report.add("{printf.replace_control_chars(line)}\n") }
+  for line in report_lines(assessments, day) {
+    report.add("{printf.replace_control_chars(line)}\n")
+  }
+
   report
 }
 
-fn report_lines(assessments: [Assessment]) -> List<Text> {
-  // Each task has one block, in order.
+fn report_lines(assessments: [Assessment], day: Date?) -> List<Text> {
+  // After the heading, each task has one block, in order.
   claim result
-    == assessments.flat_map(assessment => task_lines(assessment) + [""]) + [summary(assessments)]
+    == heading(day)
+      + assessments.flat_map(assessment => task_lines(assessment) + [""])
+      + [summary(assessments)]
 
-  var lines = List<Text>()
+  var lines = heading(day)
   for assessment in assessments {
     lines.append(task_lines(assessment))
     lines.push("")
@@ -37,6 +43,10 @@ fn report_lines(assessments: [Assessment]) -> List<Text> {
 
   lines.push(summary(assessments))
   lines
+}
+
+fn heading(day: Date?) -> List<Text> {
+  if day is some(checked) { ["Permits checked for {checked}", ""] } else { [] }
 }
 
 fn task_lines(assessment: Assessment) -> List<Text> {

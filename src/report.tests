@@ -3,7 +3,7 @@ import ./helpers { hazard, name, permit }
 import ./permits { Permit, Register }
 
 fn assessed(id: Str, description: Str, found: [Hazard], issued: [Permit]) -> Assessment {
-  var register = Register.new()
+  var register = Register.new(none)
   for entry in issued { register.add(entry) }
   task = Task { id: name(id), crew: name("Alpha"), shift: name("day"), description }
   cross_check.assess(task, found, register)
