@@ -1,12 +1,15 @@
 // Decides which permits each task needs, and whether it has them.
 import ./hazards { Hazard }
 import ./names { Name }
-import ./permits { Permit, Register }
+import ./permits { Lapse, Permit, Register }
 
 pub data Task { id: Name, crew: Name, shift: Name, description: Text }
 
-// A permit type that a task needs, with all the permits of that type that cover the task.
-pub data Requirement { permit_type: Name, covered_by: List<Permit> }
+// A permit type that a task needs, with all the permits of that type that cover the task. If there
+// are none, `not_in_force` has those that would have but for their status or dates, nearest first.
+pub data Requirement { permit_type: Name, covered_by: List<Permit>, not_in_force: List<Lapsed> }
+
+pub data Lapsed { id: Name, lapse: Lapse }
 
 pub data Assessment { task: Task, found: List<Hazard>, requirements: List<Requirement> }
 
@@ -65,11 +68,30 @@ fn requirement(task: Task, permit_type: Name, register: Register) -> Requirement
     register.permits.has(permit) and authorizes(permit, permit_type, task, register)
   }
 
-  covered_by = register.permits.filter(permit => {
-    permit.covers(permit_type, task.crew, task.shift) and register.is_in_force(permit)
-  })
+  var entries = register.permits.filter(permit => permit.covers(permit_type, task.crew, task.shift))
+  if not entries.any(entry => register.is_in_force(entry)) {
+    return Requirement {
+      permit_type,
+      covered_by: [],
+      not_in_force: nearest_first(entries, register),
+    }
+  }
 
-  Requirement { permit_type, covered_by }
+  entries.retain(entry => register.is_in_force(entry))
+  Requirement { permit_type, covered_by: entries, not_in_force: [] }
+}
+
+// Lists each permit once, by its nearest entry. None of the entries may be in force.
+fn nearest_first(take entries: List<Permit>, register: Register) -> List<Lapsed> {
+  entries.sort_by_int(entry => register.days_away(entry))  // Ties keep the file's order.
+  var seen = Set<Text>(), lapsed = List<Lapsed>()
+  for entry in entries {
+    if not seen.add(entry.id.key) { continue }
+    lapse = register.lapse(entry) else panic("no entry is in force")
+    lapsed.push(Lapsed { id: entry.id, lapse })
+  }
+
+  lapsed
 }
 
 // `found` has the hazards whose phrases are in the task's description.

@@ -1,4 +1,4 @@
-import ./helpers { hazard, name, permit }
+import ./helpers { hazard, marked, name, permit }
 
 // Assesses a task for crew Alpha on the day shift.
 fn assessed(found: [Hazard], issued: [Permit]) -> Assessment {
@@ -36,8 +36,6 @@ test "every missing type is named, once" {
   expect not assessment.passes()
   expect assessment.missing() == ["Hot", "Gas", "Rescue"]
 }
-
-fn marked(status: Str, entry: Permit) -> Permit { Permit { ..entry, status: name(status) } }
 
 test "only an active or issued permit covers a task" {
   found = [hazard("weld", ["Hot"])]

@@ -16,6 +16,8 @@ pub fn permit(id: Str, permit_type: Str, crews: [Str], shifts: [Str]) -> Permit 
   }
 }
 
+pub fn marked(status: Str, entry: Permit) -> Permit { Permit { ..entry, status: name(status) } }
+
 pub fn day(typed: Str) -> Date { Date.parse(typed) else panic("a test's date isn't one") }
 
 pub fn dated(first: Str, last: Str, entry: Permit) -> Permit {

@@ -108,6 +108,90 @@ test "only the permits that are in force on the day cover a task" with scenarios
   })
 }
 
+test "a missing type lists the nearest permits that aren't in force, and why" with scenarios {
+  with_site(() => {
+    rows = """
+      HW-1,Hot Work,Steel,day,2026-11-02,2026-11-06,Closed
+      HW-2,Hot Work,Steel,day,2027-01-03,2027-01-05,Issued
+      HW-3,Hot Work,Steel,day,2026-12-21,2026-12-23,Active
+      HW-4,Hot Work,Steel,day,2026-12-28,2026-12-30,Active
+      HW-5,Hot Work,Steel,day,2026-12-31,2027-01-04,Suspended
+      HW-6,Hot Work,Steel,night,2027-01-01,2027-01-01,Revoked
+      HW-4,Hot Work,Steel,day,2027-01-10,2027-01-12,Active
+      """
+    stdout = """
+      Permits checked for 2027-01-01
+
+      FAIL  T1 (crew Steel, shift day)
+            task:    Welding stair rails
+            phrases: "welding"
+            MISSING: Hot Work, for "welding"
+                     not in force: HW-5 (Suspended), HW-2 (starts 2027-01-03), HW-4 (ended 2026-12-30) and 2 more
+
+      1 task: 0 passed, 1 failed (T1)
+
+      """
+    expect check_register("--date 2027-01-01", "{register_headings}{rows}")
+      == CommandResult { exit_code: 1, stdout }
+  })
+}
+
+test "a withdrawn permit shows its first withdrawing status, even another crew's" with scenarios {
+  with_site(() => {
+    permits = """
+      id,type,crews,shifts,Status
+      CS-1,Confined Space,Drainage,night,active
+      HW-1,Hot Work,Drainage,night,issued
+      cs-1,Confined Space,Steel,day,On hold
+      CS-1,Confined Space,Drainage,night,Cancelled
+      """
+    stdout = """
+      FAIL  T1 (crew Drainage, shift night)
+            task:    Welding in manhole 4
+            phrases: "welding", "manhole"
+            covered: Hot Work, by HW-1
+            MISSING: Confined Space, for "manhole"
+                     not in force: CS-1 (On hold)
+            MISSING: Gas Test, for "manhole"
+
+      1 task: 0 passed, 1 failed (T1)
+
+      """
+    expect check_register("", permits, "T1,Drainage,night,Welding in manhole 4\n")
+      == CommandResult { exit_code: 1, stdout }
+  })
+}
+
+test "an extension covers only the crews of its own row" with scenarios {
+  with_site(() => {
+    permits = """
+      id,type,crews,shifts,Valid From,Valid Until
+      HW-1,Hot Work,Steel; Drainage,day,2028-02-21,2028-02-28
+      HW-1,Hot Work,Steel,day,2028-02-29,2028-03-03
+      """
+    tasks = "T1,Steel,day,Welding stair rails\nT2,Drainage,day,Welding brackets\n"
+    stdout = """
+      Permits checked for 2028-02-29
+
+      PASS  T1 (crew Steel, shift day)
+            task:    Welding stair rails
+            phrases: "welding"
+            covered: Hot Work, by HW-1
+
+      FAIL  T2 (crew Drainage, shift day)
+            task:    Welding brackets
+            phrases: "welding"
+            MISSING: Hot Work, for "welding"
+                     not in force: HW-1 (ended 2028-02-28)
+
+      2 tasks: 1 passed, 1 failed (T2)
+
+      """
+    expect check_register("--date 2028-02-29", permits, tasks)
+      == CommandResult { exit_code: 1, stdout }
+  })
+}
+
 test "the permits' dates and --date go together" with scenarios {
   with_site(() => {
     row = "HW-1,Hot Work,Steel,day,2027-01-04,2027-01-08"

@@ -33,6 +33,9 @@ pub type Register {
   // `withdrawals` saves a search of the whole register for each entry.
   claim every id: Text { @withdrawals.get(id) == withdrawal_of(id, @permits) }
 
+// Why an entry isn't in force.
+pub type Lapse = withdrawn(status: Name) | ended(last: Date) | starts(first: Date)
+
 pub data TwoTypes { earlier_type: Name }
 
 spec fn conflicts(a: Permit, b: Permit) -> Bool {
@@ -81,13 +84,28 @@ pub fn Register.add(edit self, permit: Permit) {
 
 fn stands(status: Name) -> Bool { status.key is "active" | "issued" }
 
-pub fn Register.is_in_force(self, permit: Permit) -> Bool {
-  claim result == @has_in_force(permit)
+pub fn Register.is_in_force(self, permit: Permit) -> Bool { @lapse(permit) is none }
 
-  if @withdrawals.has(permit.id.key) { return false }
-  period = permit.period else return true
+// Returns the number of days between the register's day and the entry's dates, which is 0 if they
+// include it or there are none.
+pub fn Register.days_away(self, permit: Permit) -> Int {
+  period = permit.period else return 0
   day = @day else panic("a register with dates has a day")
-  period.first <= day <= period.last
+  if day < period.first { return time.days_between(day, period.first) }
+  if day > period.last { return time.days_between(period.last, day) }
+  0
+}
+
+// Returns none if the entry is in force.
+pub fn Register.lapse(self, permit: Permit) -> Lapse? {
+  claim (result is none) == @has_in_force(permit)
+
+  if @withdrawals.get(permit.id.key) is some(status) { return :withdrawn(status) }
+  period = try permit.period
+  day = @day else panic("a register with dates has a day")
+  if day < period.first { return :starts(period.first) }
+  if day > period.last { return :ended(period.last) }
+  none
 }
 
 // This says nothing about whether the permit is in force.

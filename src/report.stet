@@ -1,9 +1,11 @@
 // The report for the morning briefing.
 import printf
 import time { Date }
-import ./cross_check { Assessment, Requirement }
+import ./cross_check { Assessment, Lapsed, Requirement }
 import ./hazards { Hazard }
 import ./names
+
+const max_lapsed_shown = 3
 
 // True if the line names this permit type, and says rightly whether it's missing.
 spec fn reports(line: Str, needed: Requirement) -> Bool {
@@ -86,13 +88,14 @@ fn permit_lines(assessment: Assessment) -> List<Text> {
   }
 
   claim every line in result {
-    any needed in assessment.requirements { reports(line, needed) }
+    line.starts_with("               not in force: ")
+      or any needed in assessment.requirements { reports(line, needed) }
   }
 
   covered = assessment.requirements.filter(needed => not needed.is_missing())
   missing = assessment.requirements.filter(needed => needed.is_missing())
   covered.map(needed => covered_line(needed))
-    + missing.map(needed => missing_line(needed, assessment.found))
+    + missing.flat_map(needed => missing_lines(needed, assessment.found))
 }
 
 fn phrases(found: [Hazard]) -> Text { found.map(hazard => "\"{hazard.phrase.text}\"").join(", ") }
@@ -109,12 +112,35 @@ fn covered_line(needed: Requirement) -> Text {
   "      covered: {needed.permit_type.text}, by {ids.join(", ")}"
 }
 
+fn missing_lines(needed: Requirement, found: [Hazard]) -> List<Text> {
+  var lines: List<Text> = [missing_line(needed, found)]
+  if not needed.not_in_force.is_empty() { lines.push(not_in_force_line(needed.not_in_force)) }
+  lines
+}
+
 fn missing_line(needed: Requirement, found: [Hazard]) -> Text {
   claim result.starts_with("      MISSING: {needed.permit_type.text}, for ")
 
   reasons =
     found.filter(hazard => hazard.permit_types.any(named => named.key == needed.permit_type.key))
   "      MISSING: {needed.permit_type.text}, for {phrases(reasons)}"
+}
+
+fn not_in_force_line(lapsed: [Lapsed]) -> Text {
+  claim result.starts_with("               not in force: ")
+
+  shown = lapsed.first_items(max_lapsed_shown).map(permit => explained(permit))
+  others = lapsed.size - shown.size
+  more = if others > 0 { " and {others.with_commas()} more" } else { "" }
+  "               not in force: {shown.join(", ")}{more}"
+}
+
+fn explained(permit: Lapsed) -> Text {
+  match permit.lapse {
+    :withdrawn(status) => "{permit.id.text} ({status.text})"
+    :ended(last) => "{permit.id.text} (ended {last})"
+    :starts(first) => "{permit.id.text} (starts {first})"
+  }
 }
 
 fn summary(assessments: [Assessment]) -> Text {

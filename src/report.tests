@@ -1,5 +1,5 @@
 import ./cross_check { Task }
-import ./helpers { hazard, name, permit }
+import ./helpers { hazard, marked, name, permit }
 import ./permits { Permit, Register }
 
 fn assessed(id: Str, description: Str, found: [Hazard], issued: [Permit]) -> Assessment {
@@ -28,6 +28,18 @@ test "a task shows its phrases, its permits and all that's missing" {
       2 tasks: 1 passed, 1 failed (T1)
 
       """
+}
+
+test "three permits that aren't in force are shown at most, and the rest are counted" {
+  (count, listed) = each(
+    (1, "P0 (Closed)"),
+    (3, "P0 (Closed), P1 (Closed), P2 (Closed)"),
+    (4, "P0 (Closed), P1 (Closed), P2 (Closed) and 1 more"),
+    (1003, "P0 (Closed), P1 (Closed), P2 (Closed) and 1,000 more"),
+  )
+  issued = List.filled_by(count, at => marked("Closed", permit("P{at}", "Hot", ["Alpha"], ["day"])))
+  expect permit_lines(assessed("T1", "Weld", [hazard("weld", ["Hot"])], issued))
+    == ["      MISSING: Hot, for \"weld\"", "               not in force: {listed}"]
 }
 
 test "text from a file can't add a line or move the cursor" {
