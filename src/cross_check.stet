@@ -82,10 +82,14 @@ fn requirement(task: Task, permit_type: Name, register: Register) -> Requirement
 }
 
 // Lists each permit once, by its nearest entry. None of the entries may be in force.
-fn nearest_first(take entries: List<Permit>, register: Register) -> List<Lapsed> {
-  entries.sort_by_int(entry => register.days_away(entry))  // Ties keep the file's order.
+fn nearest_first(entries: [Permit], register: Register) -> List<Lapsed> {
+  // Sorting positions is much faster than sorting the entries. Ties keep the file's order.
+  var order = List.filled_by(entries.size, at => (register.days_away(entries[at]), at))
+  order.sort_by_int(((days, _)) => days)
+
   var seen = Set<Text>(), lapsed = List<Lapsed>()
-  for entry in entries {
+  for (_, at) in order {
+    entry = entries[at]
     if not seen.add(entry.id.key) { continue }
     lapse = register.lapse(entry) else panic("no entry is in force")
     lapsed.push(Lapsed { id: entry.id, lapse })

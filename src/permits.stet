@@ -20,6 +20,7 @@ pub data Permit {
 pub type Register {
   pub readonly day: Date?,
   pub readonly permits: List<Permit> = [],
+  types: Map<Text, Name> = Map(),
   withdrawals: Map<Text, Name> = Map(),
 }
   // One permit never has two types.
@@ -30,7 +31,8 @@ pub type Register {
   // There are never dates without a day to check them against, or a day without dates.
   claim every permit in @permits { (permit.period is none) == (@day is none) }
 
-  // `withdrawals` saves a search of the whole register for each entry.
+  // These two save a search of the whole register for each entry.
+  claim every id: Text { @types.get(id) == type_of(id, @permits) }
   claim every id: Text { @withdrawals.get(id) == withdrawal_of(id, @permits) }
 
 // Why an entry isn't in force.
@@ -40,6 +42,10 @@ pub data TwoTypes { earlier_type: Name }
 
 spec fn conflicts(a: Permit, b: Permit) -> Bool {
   a.id.key == b.id.key and a.permit_type.key != b.permit_type.key
+}
+
+spec fn type_of(id: Str, entries: [Permit]) -> Name? {
+  entries.first_where(entry => entry.id.key == id)?.permit_type
 }
 
 // The status of the first entry that withdraws the permit with this id's key.
@@ -69,11 +75,8 @@ pub fn Register.add(edit self, permit: Permit) {
   claim fails == any earlier in old @permits { conflicts(earlier, permit) }
   claim @permits == if fails { old @permits } else { old @permits + [permit] }
 
-  for earlier in @permits {
-    if earlier.id.key == permit.id.key and earlier.permit_type.key != permit.permit_type.key {
-      fail TwoTypes { earlier_type: earlier.permit_type }
-    }
-  }
+  earlier_type = @types.get_or_insert(permit.id.key, permit.permit_type)
+  if earlier_type.key != permit.permit_type.key { fail TwoTypes { earlier_type } }
 
   if permit.status is some(status) and not stands(status) and not @withdrawals.has(permit.id.key) {
     @withdrawals[permit.id.key] = status

@@ -37,3 +37,32 @@ code=0
 [ "$code" = 1 ] || { echo "expected exit code 1, but got $code"; exit 1; }
 missing=$(grep -c '^      MISSING' out)
 [ "$missing" = 5 ] || { echo "expected 5 missing types, but got $missing"; exit 1; }
+
+# A year's register has 20,000 rows. Each of the 200 crews has 100 permits that ended in 2026, and
+# the first 76 have an extension of their last one. A row at the very end withdraws Crew 1's.
+printf 'phrase,requires\nwelding,Hot Work\n' > hazards.csv
+awk 'BEGIN {
+  print "id,crew,shift,description" > "tasks.csv"
+  print "id,type,crews,shifts,valid from,valid until,status" > "permits.csv"
+  for (crew = 1; crew <= 200; crew++) {
+    print "T" crew ",Crew " crew ",day,Welding" > "tasks.csv"
+    for (n = 0; n < 100; n++) {
+      row = "P" crew "-" n ",Hot Work,Crew " crew ",day,"
+      day = sprintf("2026-%02d-%02d", 3 + int(n / 10), 1 + n % 10 * 3)
+      print row day "," day ",Active" > "permits.csv"
+    }
+    if (crew <= 76) print row "2026-12-29,2027-01-07,Issued" > "permits.csv"
+  }
+  print "P1-99,Hot Work,Crew 9,night,2026-01-01,2026-01-01,Revoked" > "permits.csv"
+}'
+
+code=0
+"$PROGRAM" --date 2027-01-07 hazards.csv tasks.csv permits.csv > out || code=$?
+[ "$code" = 1 ] || { echo "expected exit code 1, but got $code"; exit 1; }
+
+echo "200 tasks: 75 passed, 125 failed (T1, $(seq -s ', ' -f 'T%g' 77 200))" > expected
+tail -n 1 out | diff expected -
+
+listed='P1-99 (Revoked), P1-98 (ended 2026-12-25), P1-97 (ended 2026-12-22) and 97 more'
+echo "               not in force: $listed" > expected
+grep -m 1 'not in force' out | diff expected -
