@@ -1,4 +1,5 @@
 // Decides which permits each task needs, and whether it has them.
+import time
 import ./hazards { Hazard }
 import ./names { Name }
 import ./permits { Lapse, Permit, Register }
@@ -6,10 +7,10 @@ import ./permits { Lapse, Permit, Register }
 pub data Task { id: Name, crew: Name, shift: Name, description: Text }
 
 // A permit type that a task needs, with all the permits of that type that cover the task. If there
-// are none, `not_in_force` has those that would have but for their status or dates, nearest first.
+// are none, `not_in_force` has the entries that would have but for their status or dates.
 pub data Requirement { permit_type: Name, covered_by: List<Permit>, not_in_force: List<Lapsed> }
 
-pub data Lapsed { id: Name, lapse: Lapse }
+pub data Lapsed { id: Name, lapse: Lapse, days_away: Int }
 
 pub data Assessment { task: Task, found: List<Hazard>, requirements: List<Requirement> }
 
@@ -62,6 +63,7 @@ fn required_types(found: [Hazard]) -> List<Name> {
 }
 
 fn requirement(task: Task, permit_type: Name, register: Register) -> Requirement {
+  claim never panics
   claim result.permit_type == permit_type
   claim result.is_missing() == not has_permit(task, permit_type, register)
   claim every permit in result.covered_by {
@@ -81,20 +83,17 @@ fn requirement(task: Task, permit_type: Name, register: Register) -> Requirement
   Requirement { permit_type, covered_by: entries, not_in_force: [] }
 }
 
-// Lists each permit once, by its nearest entry. None of the entries may be in force.
+// Leaves out any entry that's in force. Ties keep the file's order.
 fn nearest_first(entries: [Permit], register: Register) -> List<Lapsed> {
-  // Sorting positions is much faster than sorting the entries. Ties keep the file's order.
-  var order = List.filled_by(entries.size, at => (register.days_away(entries[at]), at))
-  order.sort_by_int(((days, _)) => days)
+  proved require every entry in entries { register.can_judge(entry) }
 
-  var seen = Set<Text>(), lapsed = List<Lapsed>()
-  for (_, at) in order {
-    entry = entries[at]
-    if not seen.add(entry.id.key) { continue }
-    lapse = register.lapse(entry) else panic("no entry is in force")
-    lapsed.push(Lapsed { id: entry.id, lapse })
-  }
+  claim never panics
 
+  var lapsed = entries.filter_map(entry => {
+    Lapsed { id: entry.id, lapse: try register.lapse(entry), days_away: register.days_away(entry) }
+  })
+
+  lapsed.sort_by_int(entry => entry.days_away)
   lapsed
 }
 
@@ -186,4 +185,38 @@ pub proof fn one_permit_is_one_type(
       }
     }
   }
+}
+
+// Nobody works under a permit that any row has withdrawn, or on a day outside its row's dates.
+pub proof fn no_lapsed_permit_is_counted(task: Task, found: [Hazard], register: Register) {
+  claim every needed in assess(task, found, register).requirements {
+    every permit in needed.covered_by {
+      (every row in register.permits {
+        if row.id.key == permit.id.key and row.status is some(status) {
+          status.key is "active" | "issued"
+        }
+      })
+        and if register.day is some(day) {
+          permit.period is some(period)
+            and time.days_between(period.first, day) >= 0
+            and time.days_between(day, period.last) >= 0
+        }
+    }
+  }
+}
+
+// Sorting the register, or repeating a row, changes no verdict.
+pub proof fn order_of_rows_is_ignored(task: Task, found: [Hazard], a: Register, b: Register) {
+  require a.day == b.day
+  require (every row in a.permits { b.permits.has(row) }),
+    every row in b.permits { a.permits.has(row) }
+
+  claim assess(task, found, a).passes() == assess(task, found, b).passes()
+
+  prove every row in a.permits { a.has_in_force(row) == b.has_in_force(row) }
+  prove every permit_type: Name {
+    has_permit(task, permit_type, a) == has_permit(task, permit_type, b)
+  }
+
+  prove may_start(task, found, a) == may_start(task, found, b)
 }

@@ -67,9 +67,14 @@ pub spec fn Register.has_in_force(self, permit: Permit) -> Bool {
 
 pub fn Register.new(day: Date?) -> Register { Register { day } }
 
+// An entry has to have dates if the register has a day, and can't if it hasn't.
+pub fn Register.can_judge(self, permit: Permit) -> Bool {
+  (permit.period is none) == (@day is none)
+}
+
 // Fails if the permit is already in the register as another type.
 pub fn Register.add(edit self, permit: Permit) {
-  require (permit.period is none) == (@day is none)
+  require @can_judge(permit)
 
   claim @day == old @day
   claim fails == any earlier in old @permits { conflicts(earlier, permit) }
@@ -92,6 +97,10 @@ pub fn Register.is_in_force(self, permit: Permit) -> Bool { @lapse(permit) is no
 // Returns the number of days between the register's day and the entry's dates, which is 0 if they
 // include it or there are none.
 pub fn Register.days_away(self, permit: Permit) -> Int {
+  require @can_judge(permit)
+
+  claim never panics
+
   period = permit.period else return 0
   day = @day else panic("a register with dates has a day")
   if day < period.first { return time.days_between(day, period.first) }
@@ -101,6 +110,9 @@ pub fn Register.days_away(self, permit: Permit) -> Int {
 
 // Returns none if the entry is in force.
 pub fn Register.lapse(self, permit: Permit) -> Lapse? {
+  require @can_judge(permit)
+
+  claim never panics
   claim (result is none) == @has_in_force(permit)
 
   if @withdrawals.get(permit.id.key) is some(status) { return :withdrawn(status) }

@@ -129,8 +129,13 @@ fn missing_line(needed: Requirement, found: [Hazard]) -> Text {
 fn not_in_force_line(lapsed: [Lapsed]) -> Text {
   claim result.starts_with("               not in force: ")
 
-  shown = lapsed.first_items(max_lapsed_shown).map(permit => explained(permit))
-  others = lapsed.size - shown.size
+  // A permit with several entries is listed once, by the first of them.
+  var seen = Set<Text>(), shown = List<Text>()
+  for entry in lapsed {
+    if seen.add(entry.id.key) and shown.size < max_lapsed_shown { shown.push(explained(entry)) }
+  }
+
+  others = seen.size - shown.size
   more = if others > 0 { " and {others.with_commas()} more" } else { "" }
   "               not in force: {shown.join(", ")}{more}"
 }
