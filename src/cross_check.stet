@@ -213,10 +213,6 @@ pub proof fn order_of_rows_is_ignored(task: Task, found: [Hazard], a: Register, 
 
   claim assess(task, found, a).passes() == assess(task, found, b).passes()
 
+  // The two registers agree on what is in force.
   prove every row in a.permits { a.has_in_force(row) == b.has_in_force(row) }
-  prove every permit_type: Name {
-    has_permit(task, permit_type, a) == has_permit(task, permit_type, b)
-  }
-
-  prove may_start(task, found, a) == may_start(task, found, b)
 }

@@ -112,9 +112,7 @@ fn from_filled(take records: List<Record>, damage: Damage?) -> Sheet {
   headings = headings_in(records.remove(0))
   shared_headings = Frozen.of(headings)
   var rows = List<Row>()
-  for at, record in take records {
-    invariant rows.size == at
-
+  for record in take records {
     if record.cells.size != headings.size {
       error = csv.ParseError { line: record.line, kind: :wrong_cell_count }
       return Sheet { headings, rows, damage: :bad_csv(error) }
