@@ -33,7 +33,7 @@
 - A row covers from its first day to its last, both included. Only the day on which a shift begins
   counts, so a night shift is covered by a permit that ends that day.
 - A date is a real day written as YYYY-MM-DD, in the years 0000 to 9999. Spaces and invisible
-  characters may pad it in a cell, but not in `--date`.
+  characters may pad it in a cell, but not in `--date`. If `--date` is given twice, the last counts.
 - Under a MISSING line, a `not in force` line lists the permits that would have covered the type but
   for their status or dates. Each is listed once, by its nearest row, and ties go by the file's
   order. A withdrawn one shows the status of its first withdrawing row. Three are shown at most.

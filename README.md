@@ -1,7 +1,7 @@
 # Permit to work cross-check
 
 Finds hazard phrases in the day's task descriptions, and checks that each task has a permit of every
-type that they require, for its crew and its shift.
+type that they require, in force for its crew and its shift.
 
     stet release -o out/permit-check
     out/permit-check example/hazards.csv example/tasks.csv example/permits.csv
@@ -38,8 +38,38 @@ in `weld; welds; welding`. Accents count, apart from Greek ones, so list both "�
 file, apart from case and extra spaces. A name with Turkish İ or ı has to keep that letter's case
 too.
 
-**Every permit in the file counts.** One that's marked revoked or expired in an extra column still
-covers its tasks, so take its row out.
+## Which permits are in force
+
+The permits file may also have a `status` column, the two columns `valid from` and `valid until`, or
+all three. With none of them, every permit counts.
+
+**Other headings are still ignored,** such as `expiry`, `valid to` or `state`. A permit that's
+marked expired or revoked only in such a column still covers its tasks, so rename the heading.
+
+**Status.** `active` and `issued`, in any case, mean that the permit stands. Any other status
+withdraws it, even `approved` or `extended`. If any row of a permit withdraws it, none of its rows
+covers anything, so give a new permit a new id.
+
+**Dates.** Give the day on which the tasks' shifts begin with `--date`. The clock is never read.
+
+    out/permit-check --date 2027-01-07 hazards.csv tasks.csv register.csv
+
+The report then begins with `Permits checked for 2027-01-07`. A row covers from its first day to its
+last, both included. Its dates go with its own crews and shifts, so an extension can be a second
+row.
+
+**Why a type is missing.** If any permits would have covered it but for their status or dates, the
+next line lists them, nearest to the day first. It shows three at most, and counts the rest.
+
+    MISSING: Hot Work, for "welding"
+             not in force: HW-2 (Suspended), HW-1 (ended 2027-01-06), HW-3 (starts 2027-01-09) and 2 more
+
+**What's refused.** These stop the check with exit code 2, even in a row that isn't in force:
+- `--date` without both date columns, or either column without `--date`.
+- A date that isn't a real day written as YYYY-MM-DD, such as `07/01/2027`, `2027-1-7`,
+  `2027-02-29` or one with a time. Padding in a cell is fine.
+- A row that ends before it starts.
+- A blank date or status, or several statuses with `;` between them.
 
 ## What's refused because it may be several things
 
@@ -81,32 +111,38 @@ The proofs run from the text of the three files to the printed report and the ex
 - **The search.** A phrase is found exactly when its words are among the description's, side by side
   and in order, even where it overlaps another.
 - **The verdict.** Every task gets one. It passes exactly when each type that its phrases require
-  has a permit that names its crew and includes its shift.
-- **The permits.** One that's counted for a task was issued, for that type, crew and shift. No
-  permit counts as two types.
+  has a permit in force that names its crew and includes its shift. The order of the permits' rows
+  changes no verdict.
+- **The permits.** One that's counted for a task was issued, for that type, crew and shift. None of
+  its rows withdraws it, and the row that's counted includes the day. No permit counts as two types.
+- **The day.** It's the one that `--date` gives. A permits file is accepted only if it has both date
+  columns and there's a day, or has neither and there's none.
 - **The report.** Each task is printed once, in order, under its own verdict. Each required type has
   a line, which says MISSING exactly when no permit covers it. The summary's counts are right.
-- **The exit code.** Once the arguments are accepted, it's 2 with no report if a file is refused,
-  and 3 if the report couldn't be written. Otherwise it's 0 if every task passes, and 1 if not.
+- **The exit code.** Once the arguments are accepted, it's 2 with no report if a file or the date is
+  refused, and 3 if the report couldn't be written. Otherwise it's 0 if every task passes, and 1 if
+  not.
 
 The proofs take these as given, so they're only tested:
 - How a text is cut into words, and how case, accents and invisible characters are treated. Case,
   and where a word ends, are tried for every letter in Unicode.
-- Which names and headings count as the same, and how a name is shown.
-- Which cells are blank, and how a list is split at `;`.
+- Which names, statuses and headings count as the same, and how a name is shown.
+- Which cells are blank, what only pads a date, and how a list is split at `;`.
 
 These are only tested too:
 - That a valid file is accepted, and which problem and line are reported for one that isn't. So is
   refusing a repeated heading, a second row of headings, or a phrase or a type that looks like a
   list.
 - That two stray quotes in one column always leave a cell that the rule above refuses.
-- The rest of the report: the description, the phrases and their order, the phrases after "for", the
-  permits after "by", and the failed tasks in the summary.
+- The rest of the report: the line with the day, the description, the phrases and their order, the
+  phrases after "for", the permits after "by", all of the "not in force" line, and the failed tasks
+  in the summary.
 - Reading the arguments, speed, and that the program ends without a panic. The proofs say nothing
   about a run that doesn't.
 
 The search, the three readers and the whole command's output are each compared with a simple model
-on generated input. One script runs 10,000 phrases, tasks and permits.
+on generated input, and so is the report on a register with statuses and dates. One script runs
+10,000 phrases, tasks and permits, and a register of 20,000 rows.
 
 The proofs rely on the claims of Stet's libraries. The one for searching checks its tables on every
 run, as it builds them.
