@@ -1,15 +1,17 @@
 # Notes
 
 ## Open questions
-- **Is a status with a comma, such as `Active, extended`, a list?** Here it isn't: as in a permit's
-  other cells, only `;` makes a list. So it's one status that isn't `active`, and it withdraws the
-  permit. The report shows it, and no task can pass by it.
+- **What if the table gives one name to two types?** Examples are `Hot Work = HW` with
+  `Height Work = HW`, or with a row that requires plain `HW`. The ticket would count a permit typed
+  `HW` as both, which rule 2 and SPEC.md forbid, and picking one could pass a task on the wrong
+  permit. So the table is refused at the row that gives the name its second type, even if no permit
+  has that name today.
 
 ## Rules that must always hold
 1. A task passes exactly when, for every permit type that its phrases require, some permit of that
    type is in force, names its crew and includes its shift.
 2. One permit never counts as two different types. Even a row that isn't in force can't give it a
-   second one.
+   second one, and no name in the table stands for two.
 3. A failing task's report names every missing permit type, and none that's covered.
 4. Every hazard phrase that's in a description as whole words is found, whatever its case, even
    where it overlaps another. Part of a word is never a match.
@@ -24,12 +26,15 @@
     checked without a day, nor a day against a file that lacks one of the two.
 11. Without `--date`, and with no `status`, `valid from` or `valid until` column, every permit
     counts, and the report says nothing about days or about what's in force.
+12. A permit typed with one of a type's other names is judged as it would be with the type's own
+    name, whichever row of the table gives that name.
 
 ## Other rules
 - A shift is a name, and a permit lists the shifts that it includes. So a permit for `06:00-18:00`
   doesn't cover `08:00-12:00`.
 - `active` and `issued` mean that a permit stands. Any other status, in any of its rows, withdraws
   all of them, whatever that row's own crews, shifts and dates.
+- Only `;` makes a status a list. So `Active, extended` is one status, which withdraws the permit.
 - A row covers from its first day to its last, both included. Only the day on which a shift begins
   counts, so a night shift is covered by a permit that ends that day.
 - A date is a real day written as YYYY-MM-DD, in the years 0000 to 9999. Spaces and invisible
@@ -57,6 +62,10 @@
   blank.
 - Negation isn't understood: "no hot work" requires a hot work permit.
 - A phrase that's listed more than once requires all the types that it's listed with.
+- In `requires`, a type's own name is the one before the first plain `=`, and the report shows no
+  other. A full-width `＝` is part of a name, and so is an `=` in any other column or file.
+- A type's names may be repeated, even its own. A blank one is refused, and so is a line break beside
+  an `=`, though not one beside a `;`.
 - All scripts' commas count in a phrase, as in a required type: any punctuation that Unicode calls a
   comma or a semicolon.
 - A sign such as `/` or `+` is refused even at the start or end of a phrase, but a tab there is only
@@ -72,7 +81,7 @@
 - A task has one crew and one shift. For more, repeat its row, and each is judged and counted alone.
 - A permit covers each of its crews on each of its shifts, for any number of tasks. It may have
   several rows, each with its own crews, shifts and dates, but it's refused if they give it
-  different types.
+  different types, or even two names of one type.
 - A day with no tasks passes, and a permit that no task needs is ignored.
 - The first problem in a file stops the check, and no report is printed.
 - Tasks are reported in the file's order, and phrases in the table's. A description is shown on one
