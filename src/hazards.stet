@@ -4,15 +4,21 @@ part spelling, whole_words
 import unicode
 import extra/multi_search
 import ./names { Name }
+import ./type_names { TypeNames }
 
 // `text` is for showing, and `words` is what's searched for.
 pub type Phrase { pub readonly text: Text, words: Text }
   claim @words.size >= 2 and is_padded(@words)
 
+// Each of `permit_types` is a type's own name.
 pub data Hazard { phrase: Phrase, permit_types: List<Name> }
 
 // The searcher has one needle for each hazard, in the same order.
-pub type Table { pub readonly hazards: List<Hazard>, searcher: multi_search.Searcher }
+pub type Table {
+  pub readonly hazards: List<Hazard>,
+  pub readonly type_names: TypeNames,
+  searcher: multi_search.Searcher,
+}
   claim are_distinct(@hazards)
   claim searcher_for(@hazards) is some(compiled) and identical(compiled, @searcher)
 
@@ -72,12 +78,14 @@ pub fn Phrase.of(typed: Str) -> Phrase? {
 
 // A phrase that's listed more than once requires the types of all its entries. Returns none if the
 // phrases are too large to search for.
-pub fn Table.of(entries: [Hazard]) -> Table? {
-  claim if result is some(made) { is_merged_from(made.hazards, entries) }
+pub fn Table.of(entries: [Hazard], take type_names: TypeNames = TypeNames.new()) -> Table? {
+  claim if result is some(made) {
+    is_merged_from(made.hazards, entries) and made.type_names.namings == (old type_names).namings
+  }
 
   hazards = merge(entries)
   searcher = try searcher_for(hazards)
-  Table { hazards, searcher }
+  Table { hazards, type_names, searcher }
 }
 
 fn merge(entries: [Hazard]) -> List<Hazard> {

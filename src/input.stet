@@ -8,6 +8,7 @@ import ./hazards { Hazard, Phrase }
 import ./names { Name, is_blank }
 import ./permits { Period, Permit, Register }
 import ./sheet { Damage, Row, Sheet, has_no_joined_rows }
+import ./type_names { Naming, TypeNames }
 
 // `line` is none for a problem with the whole file.
 pub data Invalid { line: Int?, problem: Problem }
@@ -23,6 +24,8 @@ pub type Problem =
   | phrase_without_words(Text)
   | ambiguous_phrase(Text)
   | ambiguous_type(Text)
+  | blank_type_name(Text)
+  | name_taken(name: Text, earlier_type: Text)
   | two_types(id: Text, earlier_type: Text)
   | no_date_columns(List<Text>)
   | no_day
@@ -44,6 +47,9 @@ pub fn Problem.message(self) -> Text {
     :ambiguous_phrase(phrase) =>
       "\"{phrase}\" looks like a list; put ; between phrases, or a space between words"
     :ambiguous_type(permit_type) => "\"{permit_type}\" looks like a list; put ; between types"
+    :blank_type_name(permit_type) => "\"{permit_type}\" needs a name on each side of every ="
+    :name_taken(name, earlier_type) =>
+      "\"{name}\" is already a name of {earlier_type}, and one name can't stand for two types"
     :two_types(id, earlier_type) =>
       "permit {id} is already listed as {earlier_type}, and a permit has only one type"
     :no_date_columns(columns) =>
@@ -56,7 +62,11 @@ pub fn Problem.message(self) -> Text {
   }
 }
 
+// What the hazard table's rows say, before repeated phrases are merged.
+data Entries { listed: List<Hazard>, type_names: TypeNames }
+
 const list_separator: u8 = ';'
+const name_separator: u8 = '='
 
 const hazard_columns: List<Text> = ["phrase", "requires"]
 const task_columns: List<Text> = ["id", "crew", "shift", "description"]
@@ -69,6 +79,14 @@ spec fn has_names(row: Row, column: Str, listed: [Name]) -> Bool {
     and not listed.is_empty()
     and listed.size == split_list(typed).size
     and every at, item in split_list(typed) { Name.of(item) == listed[at] }
+}
+
+// True if `listed` has the name before the first = of each of the row's types.
+spec fn has_own_names(row: Row, listed: [Name]) -> Bool {
+  row.get("requires") is some(typed)
+    and not listed.is_empty()
+    and listed.size == split_list(typed).size
+    and every at, item in split_list(typed) { Name.of(split_names(item)[0]) == listed[at] }
 }
 
 spec fn has_date(row: Row, column: Str, day: Date) -> Bool {
@@ -102,22 +120,24 @@ spec fn is_permit_of(row: Row, permit: Permit) -> Bool {
 
 pub fn read_hazards(text: Str) -> hazards.Table {
   claim if succeeds {
-    read_entries(text) returns entries and hazards.is_merged_from(result.hazards, entries)
+    read_entries(text) returns entries
+      and hazards.is_merged_from(result.hazards, entries.listed)
+      and result.type_names.namings == entries.type_names.namings
   }
 
-  entries = read_entries(text)
-  if entries.is_empty() { fail Invalid { line: none, problem: :no_phrases } }
-  hazards.Table.of(entries) else fail Invalid { line: none, problem: :too_many_phrases }
+  Entries { listed, type_names } = read_entries(text)
+  if listed.is_empty() { fail Invalid { line: none, problem: :no_phrases } }
+  hazards.Table.of(listed, type_names) else fail Invalid { line: none, problem: :too_many_phrases }
 }
 
-fn read_entries(text: Str) -> List<Hazard> {
+fn read_entries(text: Str) -> Entries {
   // Unless the file is refused, the entries are those of all its rows, and no others.
   claim if succeeds {
     Sheet.of(text).is_all_of(text)
       and (every row in Sheet.of(text).rows {
-        hazards_in(row) returns listed and every entry in listed { result.has(entry) }
+        hazards_in(row) returns listed and every entry in listed { result.listed.has(entry) }
       })
-      and every entry in result {
+      and every entry in result.listed {
         any row in Sheet.of(text).rows { hazards_in(row) returns listed and listed.has(entry) }
       }
   }
@@ -129,7 +149,12 @@ fn read_entries(text: Str) -> List<Hazard> {
   claim if succeeds { has_no_joined_rows(text) }
 
   sheet = open(text, hazard_columns)
-  entries = sheet.rows.flat_map(row => hazards_in(row))
+  var entries = Entries { listed: [], type_names: TypeNames.new() }
+  for row in sheet.rows {
+    entries.listed.append(hazards_in(row))
+    add_names(row, edit entries.type_names)
+  }
+
   refuse_damage(sheet)
   entries
 }
@@ -199,7 +224,7 @@ fn hazards_in(row: Row) -> List<Hazard> {
       and not result.is_empty()
       and result.size == split_list(typed).size
       and every at, item in split_list(typed) {
-        Phrase.of(item) == result[at].phrase and has_names(row, "requires", result[at].permit_types)
+        Phrase.of(item) == result[at].phrase and has_own_names(row, result[at].permit_types)
       }
   }
 
@@ -208,6 +233,22 @@ fn hazards_in(row: Row) -> List<Hazard> {
   refuse_misplaced(row, hazard_columns)
   permit_types = required_types(row)
   items(row, "phrase").map(typed => Hazard { phrase: phrase(row, typed), permit_types })
+}
+
+fn add_names(row: Row, edit known: TypeNames) {
+  for naming in namings_in(row) {
+    known.add(naming) catch e {
+      fail bad_row(row, :name_taken(naming.name.text, e.earlier_type.text))
+    }
+  }
+}
+
+// An own name has a naming too, so that it can't be given to another type.
+fn namings_in(row: Row) -> List<Naming> {
+  items(row, "requires").flat_map(typed => {
+    listed = names_of_type(row, typed)
+    listed.map(name => Naming { name, own_name: listed[0] })
+  })
 }
 
 fn task_in(row: Row) -> Task {
@@ -297,6 +338,9 @@ fn split_list(typed: Str) -> List<Str> {
   typed.split(list_separator).filter(item => not is_blank(item)).map(item => unicode.trim(item))
 }
 
+// Returns the names in a type such as "Hot Work = HW", even the blank ones.
+fn split_names(typed: Str) -> List<Str> { typed.split(name_separator).list() }
+
 // Fails if the cell has no items.
 fn items(row: Row, column: Str) -> List<Str> {
   listed = split_list(cell(row, column))
@@ -324,13 +368,19 @@ fn date(row: Row, column: Str) -> Date {
   Date.parse(typed) else fail bad_row(row, :bad_date(typed))
 }
 
+// Returns each type's own name.
 fn required_types(row: Row) -> List<Name> {
   // As one type, "Entry, Gas" would be covered by a single permit that's written the same way.
   for typed in items(row, "requires") {
     if looks_like_list(names.trim(typed)) { fail bad_row(row, :ambiguous_type(typed)) }
   }
 
-  name_list(row, "requires")
+  items(row, "requires").map(typed => names_of_type(row, typed)[0])
+}
+
+// Returns the type's own name, and then its others.
+fn names_of_type(row: Row, typed: Str) -> List<Name> {
+  split_names(typed).map(name => Name.of(name) else fail bad_row(row, :blank_type_name(typed)))
 }
 
 fn phrase(row: Row, typed: Str) -> Phrase {

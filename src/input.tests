@@ -126,6 +126,59 @@ test "a line break beside a ; only pads a required type" {
     == [name("Entry").key, name("Gas").key]
 }
 
+test "a hazard has each type's own name, and the table has them all" {
+  equals = each("=", " = ", "\t=\u{a0}")
+  hazard_table = read_hazards("{hazard_headings}tank,Entry{equals}CS{equals}Tank  Entry; Gas")
+  expect hazard_table.hazards == [hazard("tank", ["Entry", "Gas"])]
+  expect hazard_table.type_names.namings.map(naming => (naming.name.text, naming.own_name.text))
+    == [("Entry", "Entry"), ("CS", "Entry"), ("Tank Entry", "Entry"), ("Gas", "Gas")]
+}
+
+test "a name can't be blank on either side of an =" {
+  typed = each("=", "= HW", "Hot =", "Hot == HW", "Hot = = HW", "Hot = HW =", "Hot = \u{200b}")
+  expect hazard_problem("weld,Gas; {typed} ; Entry") == (2, :blank_type_name(typed))
+}
+
+test "a comma or a line break among a type's names is refused, even beside an =" {
+  mark = each(",", "、", "\n", "\u{2028}")
+  typed = each("Hot = HW{mark}Fire", "Hot{mark}= HW", "Hot ={mark}HW")
+  expect hazard_problem("weld,\"{typed}\"") == (2, :ambiguous_type(typed))
+}
+
+test "a type's names may be repeated, even its own" {
+  expect hazard_problem("weld,Hot = HW = hw = HOT; Hot = HW\ncut,hot = Fire = HW\nburn,Hot") is none
+}
+
+test "one name can't stand for two types" {
+  (rows, line, typed, earlier_type) = each(
+    ("weld,Hot = HW\nroof,Height = hw", 3, "hw", "Hot"),
+    ("weld,Hot = HW\nroof,Height = H\u{ad}W", 3, "H\u{ad}W", "Hot"),
+    ("tank,Entry = CS; Gas = CS", 2, "CS", "Entry"),
+    ("tank,Entry = Gas; Gas", 2, "Gas", "Entry"),
+    ("tank,Gas\nsewer,Entry = Gas", 3, "Gas", "Gas"),
+    ("weld,Hot = HW\ncut,HW = Hot", 3, "HW", "Hot"),
+    ("weld,Hot = HW\ncut,HW = Fire", 3, "HW", "Hot"),
+  )
+  expect hazard_problem(rows) == (line, :name_taken(typed, earlier_type))
+}
+
+test "a name that's taken is reported in its turn" {
+  taken = "weld,Hot = HW\nroof,Height = HW\n"
+  expect hazard_problem("tank,\n{taken}") == (2, :blank("requires"))
+  expect hazard_problem("{taken}tank,{each("", "\"Gas")}") == (3, :name_taken("HW", "Hot"))
+}
+
+test "only a plain = in a required type gives another name" {
+  expect read_hazards("{hazard_headings}a = b,Hot ＝ HW").hazards
+    == [hazard("a = b", ["Hot ＝ HW"])]
+
+  typed = each("a = b", "=")
+  row = List.filled(4, typed).join(",")
+  expect read_permits("{permit_headings}{row}").permits == [permit(typed, typed, [typed], [typed])]
+  expect read_tasks("{task_headings}{row}")
+    == [Task { id: name(typed), crew: name(typed), shift: name(typed), description: typed }]
+}
+
 test "a permit's type, an id, a crew or a shift may have a comma or a line break" {
   typed = "a{each(",", "、", "\n")}b"
   row = List.filled(4, "\"{typed}\"").join(",")

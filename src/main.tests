@@ -78,10 +78,7 @@ fn check_register(
   permits: Str,
   tasks: Str = "T1,Steel,day,Welding stair rails\n",
 ) -> CommandResult {
-  write_file("hazards.csv", "phrase,requires\nwelding,Hot Work\nmanhole,Confined Space; Gas Test\n")
-  write_file("tasks.csv", "{task_headings}{tasks}")
-  write_file("permits.csv", permits)
-  run_command("{options} {all_files}".trim())
+  check_day("welding,Hot Work\nmanhole,Confined Space; Gas Test\n", tasks, permits, options)
 }
 
 test "only the permits that are in force on the day cover a task" with scenarios {
@@ -355,6 +352,44 @@ test "a type may have a slash, and a description or a permit any mark of a list"
 
       """
     expect run_command(all_files) == CommandResult { exit_code: 1, stdout }
+  })
+}
+
+// Runs the command on these rows of the hazard table and the tasks, and this file of permits.
+fn check_day(rules: Str, tasks: Str, permits: Str, options: Str = "") -> CommandResult {
+  write_file("hazards.csv", "phrase,requires\n{rules}")
+  write_file("tasks.csv", "{task_headings}{tasks}")
+  write_file("permits.csv", permits)
+  run_command("{options} {all_files}".trim())
+}
+
+const permit_headings = "id,type,crews,shifts\n"
+const welding_task = "T1,Steel,day,Welding rails\n"
+
+test "a blank or a list among a type's names is refused" with scenarios {
+  (rules, message) = each(
+    (
+      "welding,Hot Work = HW\nmanhole,Confined Space = ; Gas Test\n",
+      "line 3: \"Confined Space =\" needs a name on each side of every =",
+    ),
+    ("welding,= HW\n", "line 2: \"= HW\" needs a name on each side of every ="),
+    (
+      "welding,\"Hot Work = HW, Hot Works\"\n",
+      "line 2: \"Hot Work = HW, Hot Works\" looks like a list; put ; between types",
+    ),
+  )
+  with_site(() => {
+    permits = "{permit_headings}P1,{each("Hot Work", "HW")},Steel,day\n"
+    expect check_day(rules, welding_task, permits) == refusal("hazards.csv, {message}")
+  })
+}
+
+test "one permit can't count as two types that share a name" with scenarios {
+  with_site(() => {
+    rules = "welding,Hot Work = HW\nrails,{each("Height Work = HW", "HW")}\n"
+    message = "\"HW\" is already a name of Hot Work, and one name can't stand for two types"
+    expect check_day(rules, welding_task, "{permit_headings}P1,HW,Steel,day\n")
+      == refusal("hazards.csv, line 3: {message}")
   })
 }
 
