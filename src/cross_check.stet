@@ -97,7 +97,8 @@ fn nearest_first(entries: [Permit], register: Register) -> List<Lapsed> {
   lapsed
 }
 
-// `found` has the hazards whose phrases are in the task's description.
+// `found` has the hazards whose phrases are in the task's description, and `register` has to call
+// each type by its own name.
 pub fn assess(task: Task, found: [Hazard], register: Register) -> Assessment {
   claim result.task == task and result.found == found
   claim result.passes() == may_start(task, found, register)
@@ -134,10 +135,15 @@ pub fn assess_day(
   // No task is dropped, and each is judged by the phrases in its own description.
   claim result.size == tasks.size
   claim every at, task in tasks {
-    result[at] == assess(task, hazard_table.find_in(task.description), register)
+    result[at] == assess(
+      task,
+      hazard_table.find_in(task.description),
+      register.with_own_names(hazard_table.type_names),
+    )
   }
 
-  tasks.map(task => assess(task, hazard_table.find_in(task.description), register))
+  renamed = register.with_own_names(hazard_table.type_names)
+  tasks.map(task => assess(task, hazard_table.find_in(task.description), renamed))
 }
 
 // The whole rule, in terms of the hazard table as it was written, where a phrase may be repeated.

@@ -366,6 +366,119 @@ fn check_day(rules: Str, tasks: Str, permits: Str, options: Str = "") -> Command
 const permit_headings = "id,type,crews,shifts\n"
 const welding_task = "T1,Steel,day,Welding rails\n"
 
+test "a permit covers a task under any of its type's names" with scenarios {
+  with_site(() => {
+    tasks = "{welding_task}T2,Drainage,day,Welding a pipe\n"
+    permits = """
+      id,type,crews,shifts
+      P1,hw,Steel,day
+      P2,Hot  Works,Drainage,day
+      P3,Hot Work,Steel,day
+      P4,HOT WORKS,Steel,day
+      """
+    stdout = """
+      PASS  T1 (crew Steel, shift day)
+            task:    Welding rails
+            phrases: "welding"
+            covered: Hot Work, by P1, P3, P4
+
+      PASS  T2 (crew Drainage, shift day)
+            task:    Welding a pipe
+            phrases: "welding"
+            covered: Hot Work, by P2
+
+      2 tasks: 2 passed, 0 failed
+
+      """
+    expect check_day("welding,Hot Work = HW = Hot Works\n", tasks, permits)
+      == CommandResult { stdout }
+  })
+}
+
+test "other names hold for the whole table, whichever rows give them" with scenarios {
+  with_site(() => {
+    rules = "welding,Hot Work\ngrinding,hot work=HW\nbrazing,HOT WORK = Hot Works = hw\n"
+    tasks = "{welding_task}T2,Drainage,day,Welding and grinding\n"
+    permits = "{permit_headings}P1,HW,Steel,day\nP2,Hot Works,Drainage,day\n"
+    stdout = """
+      PASS  T1 (crew Steel, shift day)
+            task:    Welding rails
+            phrases: "welding"
+            covered: Hot Work, by P1
+
+      PASS  T2 (crew Drainage, shift day)
+            task:    Welding and grinding
+            phrases: "welding", "grinding"
+            covered: Hot Work, by P2
+
+      2 tasks: 2 passed, 0 failed
+
+      """
+    expect check_day(rules, tasks, permits) == CommandResult { stdout }
+  })
+}
+
+test "a permit under another name still needs the task's crew and shift" with scenarios {
+  with_site(() => {
+    rules = "manhole,Confined Space = CS; Gas Test = GT\n"
+    permits = """
+      id,type,crews,shifts
+      P1,CS,Drainage,night
+      P2,GT,Drainage,day
+      P3,GT,Steel,night
+      P4,Gas Test = GT,Drainage,night
+      """
+    stdout = """
+      FAIL  T1 (crew Drainage, shift night)
+            task:    Clear manhole 4
+            phrases: "manhole"
+            covered: Confined Space, by P1
+            MISSING: Gas Test, for "manhole"
+
+      1 task: 0 passed, 1 failed (T1)
+
+      """
+    expect check_day(rules, "T1,Drainage,night,Clear manhole 4\n", permits)
+      == CommandResult { exit_code: 1, stdout }
+  })
+}
+
+test "permits that aren't in force are listed together, whatever their type's name" with scenarios {
+  with_site(() => {
+    rules = "welding,Hot Work = HW = Hot Works\n"
+    permits = """
+      id,type,crews,shifts,status,valid from,valid until
+      P1,Hot Work,Steel,day,Active,2027-01-01,2027-01-04
+      P2,HW,Steel,day,Active,2027-01-08,2027-01-09
+      P3,Hot Work,Steel,day,Active,2027-01-05,2027-01-06
+      P4,Hot Works,Steel,day,Suspended,2027-01-07,2027-01-07
+      """
+    stdout = """
+      Permits checked for 2027-01-07
+
+      FAIL  T1 (crew Steel, shift day)
+            task:    Welding rails
+            phrases: "welding"
+            MISSING: Hot Work, for "welding"
+                     not in force: P4 (Suspended), P2 (starts 2027-01-08), P3 (ended 2027-01-06) and 1 more
+
+      1 task: 0 passed, 1 failed (T1)
+
+      """
+    expect check_day(rules, welding_task, permits, "--date 2027-01-07")
+      == CommandResult { exit_code: 1, stdout }
+  })
+}
+
+test "the rows of one permit have to use one name for its type" with scenarios {
+  with_site(() => {
+    permits = "{permit_headings}P1,HW,Steel,day\nP1,Hot Work,Drainage,day\n"
+    expect check_day("welding,Hot Work = HW\n", welding_task, permits) == refusal(
+      "permits.csv, line 3: permit P1 is already listed as HW, and a permit has only one type"
+    )
+  })
+}
+
 test "a blank or a list among a type's names is refused" with scenarios {
   (rules, message) = each(
     (

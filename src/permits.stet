@@ -1,6 +1,7 @@
 // The permits that have been issued.
 import time { Date }
 import ./names { Name }
+import ./type_names { TypeNames }
 
 // Includes both days.
 pub data Period { first: Date, last: Date } where first <= last
@@ -88,6 +89,21 @@ pub fn Register.add(edit self, permit: Permit) {
   }
 
   @permits.push(permit)
+}
+
+// Returns the register as it would be if each permit had its type's own name. This comes after the
+// rows are added, since those of one permit have to use the same name.
+pub fn Register.with_own_names(self, known: TypeNames) -> Register {
+  var renamed = Register.new(@day)
+  for permit in @permits {
+    renamed.add(permit.with_own_name(known)) catch _ { panic("a name stands for one type") }
+  }
+
+  renamed
+}
+
+pub fn Permit.with_own_name(self, known: TypeNames) -> Permit {
+  Permit { ..self, permit_type: known.own_name(@permit_type) }
 }
 
 fn stands(status: Name) -> Bool { status.key is "active" | "issued" }

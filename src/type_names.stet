@@ -34,3 +34,6 @@ pub fn TypeNames.add(edit self, naming: Naming) {
   if earlier_type.key != naming.own_name.key { fail NameTaken { earlier_type } }
   @namings.push(naming)
 }
+
+// A name that the table doesn't have is a type of its own, which no task needs.
+pub fn TypeNames.own_name(self, name: Name) -> Name { @own_names.get(name.key) else name }
