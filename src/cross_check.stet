@@ -130,7 +130,7 @@ pub fn assess(task: Task, found: [Hazard], register: Register) -> Assessment {
 pub fn assess_day(
   tasks: [Task],
   hazard_table: hazards.Table,
-  register: Register,
+  take register: Register,
 ) -> List<Assessment> {
   // No task is dropped, and each is judged by the phrases in its own description.
   claim result.size == tasks.size
@@ -138,7 +138,7 @@ pub fn assess_day(
     result[at] == assess(
       task,
       hazard_table.find_in(task.description),
-      register.with_own_names(hazard_table.type_names),
+      (old register).with_own_names(hazard_table.type_names),
     )
   }
 

@@ -80,7 +80,7 @@ pub fn Phrase.of(typed: Str) -> Phrase? {
 // phrases are too large to search for.
 pub fn Table.of(entries: [Hazard], take type_names: TypeNames = TypeNames.new()) -> Table? {
   claim if result is some(made) {
-    is_merged_from(made.hazards, entries) and made.type_names.namings == (old type_names).namings
+    is_merged_from(made.hazards, entries) and identical(made.type_names, old type_names)
   }
 
   hazards = merge(entries)

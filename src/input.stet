@@ -62,7 +62,10 @@ pub fn Problem.message(self) -> Text {
   }
 }
 
-// What the hazard table's rows say, before repeated phrases are merged.
+// What one row of the hazard table says.
+data Rule { listed: List<Hazard>, namings: List<Naming> }
+
+// What all its rows say, before repeated phrases are merged.
 data Entries { listed: List<Hazard>, type_names: TypeNames }
 
 const list_separator: u8 = ';'
@@ -122,7 +125,7 @@ pub fn read_hazards(text: Str) -> hazards.Table {
   claim if succeeds {
     read_entries(text) returns entries
       and hazards.is_merged_from(result.hazards, entries.listed)
-      and result.type_names.namings == entries.type_names.namings
+      and identical(result.type_names, entries.type_names)
   }
 
   Entries { listed, type_names } = read_entries(text)
@@ -135,10 +138,10 @@ fn read_entries(text: Str) -> Entries {
   claim if succeeds {
     Sheet.of(text).is_all_of(text)
       and (every row in Sheet.of(text).rows {
-        hazards_in(row) returns listed and every entry in listed { result.listed.has(entry) }
+        rule_in(row) returns rule and every entry in rule.listed { result.listed.has(entry) }
       })
       and every entry in result.listed {
-        any row in Sheet.of(text).rows { hazards_in(row) returns listed and listed.has(entry) }
+        any row in Sheet.of(text).rows { rule_in(row) returns rule and rule.listed.has(entry) }
       }
   }
 
@@ -151,8 +154,9 @@ fn read_entries(text: Str) -> Entries {
   sheet = open(text, hazard_columns)
   var entries = Entries { listed: [], type_names: TypeNames.new() }
   for row in sheet.rows {
-    entries.listed.append(hazards_in(row))
-    add_names(row, edit entries.type_names)
+    Rule { listed, namings } = rule_in(row)
+    entries.listed.append(listed)
+    add_names(row, namings, edit entries.type_names)
   }
 
   refuse_damage(sheet)
@@ -217,38 +221,36 @@ pub fn read_permits(text: Str, day: Date? = none) -> Register {
   register
 }
 
-fn hazards_in(row: Row) -> List<Hazard> {
+fn rule_in(row: Row) -> Rule {
   // Each of the row's phrases gets all of its types.
   claim if succeeds {
     row.get("phrase") is some(typed)
-      and not result.is_empty()
-      and result.size == split_list(typed).size
+      and not result.listed.is_empty()
+      and result.listed.size == split_list(typed).size
       and every at, item in split_list(typed) {
-        Phrase.of(item) == result[at].phrase and has_own_names(row, result[at].permit_types)
+        Phrase.of(item) == result.listed[at].phrase
+          and has_own_names(row, result.listed[at].permit_types)
       }
   }
 
   claim if succeeds { row.has_no_stray_text() }
 
   refuse_misplaced(row, hazard_columns)
-  permit_types = required_types(row)
-  items(row, "phrase").map(typed => Hazard { phrase: phrase(row, typed), permit_types })
+  required = required_types(row)
+  permit_types = required.map(named => named[0])
+  Rule {
+    listed: items(row, "phrase").map(typed => Hazard { phrase: phrase(row, typed), permit_types }),
+    // An own name has a naming too, so that it can't be given to another type.
+    namings: required.flat_map(named => named.map(name => Naming { name, own_name: named[0] })),
+  }
 }
 
-fn add_names(row: Row, edit known: TypeNames) {
-  for naming in namings_in(row) {
+fn add_names(row: Row, namings: [Naming], edit known: TypeNames) {
+  for naming in namings {
     known.add(naming) catch e {
       fail bad_row(row, :name_taken(naming.name.text, e.earlier_type.text))
     }
   }
-}
-
-// An own name has a naming too, so that it can't be given to another type.
-fn namings_in(row: Row) -> List<Naming> {
-  items(row, "requires").flat_map(typed => {
-    listed = names_of_type(row, typed)
-    listed.map(name => Naming { name, own_name: listed[0] })
-  })
 }
 
 fn task_in(row: Row) -> Task {
@@ -368,19 +370,16 @@ fn date(row: Row, column: Str) -> Date {
   Date.parse(typed) else fail bad_row(row, :bad_date(typed))
 }
 
-// Returns each type's own name.
-fn required_types(row: Row) -> List<Name> {
+// Returns each type's names, with its own name first.
+fn required_types(row: Row) -> List<List<Name>> {
   // As one type, "Entry, Gas" would be covered by a single permit that's written the same way.
   for typed in items(row, "requires") {
     if looks_like_list(names.trim(typed)) { fail bad_row(row, :ambiguous_type(typed)) }
   }
 
-  items(row, "requires").map(typed => names_of_type(row, typed)[0])
-}
-
-// Returns the type's own name, and then its others.
-fn names_of_type(row: Row, typed: Str) -> List<Name> {
-  split_names(typed).map(name => Name.of(name) else fail bad_row(row, :blank_type_name(typed)))
+  items(row, "requires").map(typed => {
+    split_names(typed).map(name => Name.of(name) else fail bad_row(row, :blank_type_name(typed)))
+  })
 }
 
 fn phrase(row: Row, typed: Str) -> Phrase {

@@ -130,8 +130,8 @@ test "a hazard has each type's own name, and the table has them all" {
   equals = each("=", " = ", "\t=\u{a0}")
   hazard_table = read_hazards("{hazard_headings}tank,Entry{equals}CS{equals}Tank  Entry; Gas")
   expect hazard_table.hazards == [hazard("tank", ["Entry", "Gas"])]
-  expect hazard_table.type_names.namings.map(naming => (naming.name.text, naming.own_name.text))
-    == [("Entry", "Entry"), ("CS", "Entry"), ("Tank Entry", "Entry"), ("Gas", "Gas")]
+  expect hazard_table.type_names.own_names.map((key, own_name) => (copy key, own_name.text))
+    == [("entry", "Entry"), ("cs", "Entry"), ("tank entry", "Entry"), ("gas", "Gas")]
 }
 
 test "a name can't be blank on either side of an =" {

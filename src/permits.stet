@@ -91,19 +91,12 @@ pub fn Register.add(edit self, permit: Permit) {
   @permits.push(permit)
 }
 
-// Returns the register as it would be if each permit had its type's own name. This comes after the
-// rows are added, since those of one permit have to use the same name.
-pub fn Register.with_own_names(self, known: TypeNames) -> Register {
-  var renamed = Register.new(@day)
-  for permit in @permits {
-    renamed.add(permit.with_own_name(known)) catch _ { panic("a name stands for one type") }
-  }
-
-  renamed
-}
-
-pub fn Permit.with_own_name(self, known: TypeNames) -> Permit {
-  Permit { ..self, permit_type: known.own_name(@permit_type) }
+// Gives each permit its type's own name. This comes after the rows are added, since those of one
+// permit have to use the same name.
+pub fn Register.with_own_names(take self, known: TypeNames) -> Register {
+  for edit permit in @permits { permit.permit_type = known.own_name(permit.permit_type) }
+  for _, edit permit_type in @types { permit_type = known.own_name(permit_type) }
+  self
 }
 
 fn stands(status: Name) -> Bool { status.key is "active" | "issued" }
