@@ -576,6 +576,9 @@ table Gap | text: Str {
   slash   | " / "
 }
 
+// What a kind may also be called. The last is another kind's own name, unless it's given to `fire`.
+type Alias = hw | cs | wah | fire
+
 // How the person who wrote a row typed it.
 data Style { is_upper: Bool, gap: Gap }
 
@@ -586,14 +589,16 @@ data ModelRule {
   other_phrase: ModelPhrase?,
   kind: Kind,
   other_kind: Kind?,
+  aliases: (Alias?, Alias?),  // These go to the last of its kinds.
   style: Style,
 }
 
 data ModelTask { crew: Crew, shift: Shift, words: List<Word>, style: Style }
 
-// Two rows with the same kind and the same `is_spare` are entries of one permit.
+// Two rows with the same kind, alias and `is_spare` are entries of one permit.
 data ModelPermit {
   kind: Kind,
+  alias: Alias?,  // If there is one, it's typed in place of the kind.
   is_spare: Bool,
   crew: Crew,
   other_crew: Crew,
@@ -637,6 +642,49 @@ fn ModelRule.without_slashes(self) -> ModelRule {
   ModelRule { ..self, style: Style { ..@style, gap: :hyphen } }
 }
 
+fn ModelRule.other_names(self) -> List<Text> {
+  [@aliases.0, @aliases.1].filter_map(alias => @style.spell([(try alias).name]))
+}
+
+fn ModelRule.without_aliases(self) -> ModelRule { ModelRule { ..self, aliases: (none, none) } }
+
+// Returns each name in the rule, with its kind and the spelling of that kind's own name.
+fn ModelRule.meanings(self) -> List<(Text, Kind, Text)> {
+  kinds = @listings()[0].kinds
+  (last_kind, last_spelling) = kinds[kinds.size - 1]
+  kinds.map(((kind, spelling)) => (spelling, kind, spelling))
+    + @other_names().map(name => (name, last_kind, last_spelling))
+}
+
+// Returns the refusal for the first name that's given to a second kind.
+fn model_clash(rules: [ModelRule]) -> CommandResult? {
+  var earlier = List<(Text, Kind, Text)>()
+  for at, rule in rules {
+    for (name, kind, spelling) in rule.meanings() {
+      if earlier.first_where(other => other.0.equals_no_case_ascii(name) and other.1 != kind)
+          is some(other) {
+        reason = "is already a name of {other.2}, and one name can't stand for two types"
+        return refusal("hazards.csv, line {at + 2}: \"{name}\" {reason}")
+      }
+
+      earlier.push((name, kind, spelling))
+    }
+  }
+
+  none
+}
+
+// Drops the aliases that clash, going down the table.
+fn without_clashes(rules: [ModelRule]) -> List<ModelRule> {
+  var kept = rules.map(rule => rule.without_aliases())
+  for at, rule in rules {
+    kept[at] = rule
+    if model_clash(kept) is not none { kept[at] = rule.without_aliases() }
+  }
+
+  kept
+}
+
 fn ModelTask.description(self) -> Text { "Do {@style.spell(@words.map(word => word.name))}." }
 
 fn ModelTask.mentions(self, phrase: [Word]) -> Bool {
@@ -647,10 +695,17 @@ fn ModelTask.mentions(self, phrase: [Word]) -> Bool {
   false
 }
 
-fn ModelPermit.id(self) -> Text { "P{Int(@kind)}{Int(@is_spare)}" }
+fn ModelPermit.id(self) -> Text {
+  "P{Int(@kind)}{Int(@is_spare)}{@alias?.name else ""}".upper_ascii()
+}
 
-fn ModelPermit.covers(self, kind: Kind, task: ModelTask) -> Bool {
-  @kind == kind and [@crew, @other_crew].has(task.crew) and [@shift, @other_shift].has(task.shift)
+fn ModelPermit.typed(self) -> Str { @alias?.name else @kind.name }
+
+// `known` has all the names of one kind, in lower case.
+fn ModelPermit.covers(self, known: [Text], task: ModelTask) -> Bool {
+  known.any(name => name == @typed())
+    and [@crew, @other_crew].has(task.crew)
+    and [@shift, @other_shift].has(task.shift)
 }
 
 fn write_day(rules: [ModelRule], tasks: [ModelTask], issued: [ModelPermit]) {
@@ -658,7 +713,9 @@ fn write_day(rules: [ModelRule], tasks: [ModelTask], issued: [ModelPermit]) {
   for rule in rules {
     listings = rule.listings()
     phrases = listings.map(listing => listing.text).join("; ")
-    hazard_rows.add("{phrases},{listings[0].kinds.map(kind => kind.1).join("; ")}\n")
+    hazard_rows.add("{phrases},{listings[0].kinds.map(kind => kind.1).join("; ")}")
+    for name in rule.other_names() { hazard_rows.add(" = {name}") }
+    hazard_rows.add("\n")
   }
 
   write_file("hazards.csv", hazard_rows)
@@ -674,7 +731,7 @@ fn write_day(rules: [ModelRule], tasks: [ModelTask], issued: [ModelPermit]) {
   for permit in issued {
     crews = "{permit.crew.name};{permit.other_crew.name}"
     shifts = "{permit.shift.name};{permit.other_shift.name}"
-    permit_rows.add("{permit.id()},{permit.kind.name},{crews},{shifts}\n".upper_ascii())
+    permit_rows.add("{permit.id()},{permit.typed()},{crews},{shifts}\n".upper_ascii())
   }
 
   write_file("permits.csv", permit_rows)
@@ -697,15 +754,23 @@ fn phrases_in(task: ModelTask, rules: [ModelRule]) -> List<Listing> {
 fn quoted(found: [Listing]) -> Text { found.map(listing => "\"{listing.text}\"").join(", ") }
 
 // Returns what the report should say about a task, and whether it passes.
-fn model_block(id: Str, task: ModelTask, found: [Listing], issued: [ModelPermit]) -> (Text, Bool) {
+fn model_block(
+  id: Str,
+  task: ModelTask,
+  rules: [ModelRule],
+  issued: [ModelPermit],
+) -> (Text, Bool) {
+  found = phrases_in(task, rules)
+  meanings = rules.flat_map(rule => rule.meanings())
   var seen = List<Kind>(), covered_lines = "", missing_lines = ""
   for (kind, spelling) in found.flat_map(listing => listing.kinds) {
     if seen.has(kind) { continue }
     seen.push(kind)
 
+    known = meanings.filter(named => named.1 == kind).map(named => named.0.lower_ascii())
     var ids = List<Text>()
     for permit in issued {
-      if permit.covers(kind, task) { ids.push_unique(permit.id()) }
+      if permit.covers(known, task) { ids.push_unique(permit.id()) }
     }
 
     if ids.is_empty() {
@@ -730,7 +795,7 @@ fn model_block(id: Str, task: ModelTask, found: [Listing], issued: [ModelPermit]
 fn model_result(rules: [ModelRule], tasks: [ModelTask], issued: [ModelPermit]) -> CommandResult {
   var stdout = "", failed = List<Text>()
   for at, task in tasks {
-    (block, passes) = model_block("T{at}", task, phrases_in(task, rules), issued)
+    (block, passes) = model_block("T{at}", task, rules, issued)
     stdout.add(block)
     if not passes { failed.push("T{at}") }
   }
@@ -749,11 +814,23 @@ test "the whole report and the exit code match a model of the spec" (
 ) with scenarios {
   drawn = other_rules + [first_rule]  // An empty table is refused.
   with_site(() => {
-    var rules = drawn
+    var rules = drawn.map(rule => rule.without_aliases())
     if model_refusal(rules) is some(refused) {
       write_day(rules, tasks, issued)
       expect run_command(all_files) == refused
       rules = rules.map(rule => rule.without_slashes())
+    }
+
+    plain = issued.map(permit => ModelPermit { ..permit, alias: none })
+    write_day(rules, tasks, plain)
+    expect run_command(all_files) == model_result(rules, tasks, plain)
+
+    // The same day is checked again, with its aliases.
+    rules = drawn.map(rule => rule.without_slashes())
+    if model_clash(rules) is some(refused) {
+      write_day(rules, tasks, issued)
+      expect run_command(all_files) == refused
+      rules = without_clashes(rules)
     }
 
     write_day(rules, tasks, issued)
@@ -794,7 +871,12 @@ data ModelRow {
 }
 
 // The file has date columns if there's a day.
-data ModelRegister { rows: List<ModelRow>, has_status: Bool, today: ModelDay? }
+data ModelRegister {
+  rows: List<ModelRow>,
+  has_status: Bool,
+  has_other_names: Bool,
+  today: ModelDay?,
+}
 
 fn ModelRow.id(self) -> Text {
   if @is_upper { "P{@number}" } else { "p{@number}" }
@@ -802,6 +884,15 @@ fn ModelRow.id(self) -> Text {
 
 fn ModelRow.permit_type(self) -> Str {
   if @number == 7 { "Gas Test" } else { "Hot Work" }
+}
+
+fn ModelRow.any_name(self) -> Str {
+  match @number {
+    1 | 4 => "HW"
+    2 | 5 => "hot works"
+    7 => "GT"
+    else => @permit_type()
+  }
 }
 
 fn ModelRow.first(self) -> Int { min(@ends.0, @ends.1) }
@@ -812,7 +903,8 @@ fn ModelRegister.file(self) -> Text {
   if @has_status { text.add(",status") }
   if @today is not none { text.add(",valid from,valid until") }
   for row in @rows {
-    text.add("\n{row.id()},{row.permit_type()},{row.scope.crews},{row.scope.shifts}")
+    typed = if @has_other_names { row.any_name() } else { row.permit_type() }
+    text.add("\n{row.id()},{typed},{row.scope.crews},{row.scope.shifts}")
     if @has_status { text.add(",{row.status.text}") }
     if @today is not none {
       text.add(",{model_days[row.first()]},{model_days[row.last()]}")
@@ -892,7 +984,13 @@ fn expect_as_modeled(register: ModelRegister) {
 
   stdout.add("2 tasks: {2 - failed.size} passed, {failed.size} failed")
   stdout.add(if failed.is_empty() { "\n" } else { " ({failed.join(", ")})\n" })
-  expect check_register(options, register.file(), tasks)
+  rules = if register.has_other_names {
+    "welding,Hot Work = HW\nmanhole,Gas Test = GT; Hot Work = Hot Works\n"
+  } else {
+    "welding,Hot Work\nmanhole,Confined Space; Gas Test\n"
+  }
+
+  expect check_day(rules, tasks, register.file(), options)
     == CommandResult { exit_code: if failed.is_empty() { 0 } else { 1 }, stdout }
 }
 

@@ -66,3 +66,16 @@ tail -n 1 out | diff expected -
 listed='P1-99 (Revoked), P1-98 (ended 2026-12-25), P1-97 (ended 2026-12-22) and 97 more'
 echo "               not in force: $listed" > expected
 grep -m 1 'not in force' out | diff expected -
+
+# The same register gets the same report when its permits have 10,000 other names for their type.
+mv out expected
+awk 'BEGIN { for (i = 0; i < 10000; i++) print "unused " i ",Hot Work = HW " i }' >> hazards.csv
+awk -F , -v OFS=, 'NR > 1 {
+  if (!($1 in number)) number[$1] = NR % 10000
+  $2 = "hw " number[$1]
+} 1' permits.csv > renamed.csv
+
+code=0
+"$PROGRAM" --date 2027-01-07 hazards.csv tasks.csv renamed.csv > out || code=$?
+[ "$code" = 1 ] || { echo "expected exit code 1, but got $code"; exit 1; }
+diff expected out
