@@ -3,6 +3,7 @@ import time
 import ./hazards { Hazard }
 import ./names { Name }
 import ./permits { Lapse, Permit, Register }
+import ./type_names { TypeNames }
 
 pub data Task { id: Name, crew: Name, shift: Name, description: Text }
 
@@ -174,6 +175,55 @@ pub proof fn table_decides_the_verdict(
   }
 
   hazards.no_type_is_lost_or_added(entries, hazard_table, task.description)
+}
+
+// Renaming the permits lets a type be covered by those that were typed with any of its names, under
+// the same rules as before, and by no others.
+pub proof fn every_name_of_a_type_counts(
+  task: Task,
+  permit_type: Name,
+  register: Register,
+  known: TypeNames,
+) {
+  claim has_permit(task, permit_type, register.with_own_names(known))
+    == any permit in register.permits {
+      known.means(permit.permit_type, permit_type)
+        and authorizes(permit, permit.permit_type, task, register)
+    }
+}
+
+// Nobody is stopped, or let through, by which of its type's names a permit was typed with.
+pub proof fn choice_of_name_is_ignored(
+  task: Task,
+  found: [Hazard],
+  a: Register,
+  b: Register,
+  known: TypeNames,
+) {
+  require a.day == b.day and a.permits.size == b.permits.size
+  require every at, row in a.permits {
+    b.permits[at] == Permit { ..row, permit_type: b.permits[at].permit_type }
+      and known.own_name(row.permit_type).key == known.own_name(b.permits[at].permit_type).key
+  }
+
+  claim assess(task, found, a.with_own_names(known)).passes()
+    == assess(task, found, b.with_own_names(known)).passes()
+
+  // Once they're renamed, the two registers agree row by row.
+  spec first = a.with_own_names(known)
+  spec second = b.with_own_names(known)
+  prove every at, row in first.permits {
+    second.permits[at] == Permit { ..row, permit_type: second.permits[at].permit_type }
+      and second.permits[at].permit_type.key == row.permit_type.key
+  }
+
+  prove every at, row in first.permits {
+    first.has_in_force(row) == second.has_in_force(second.permits[at])
+  }
+
+  prove every permit_type: Name {
+    has_permit(task, permit_type, first) == has_permit(task, permit_type, second)
+  }
 }
 
 // A permit that's listed under two requirements, even for different tasks, counts as the same type.

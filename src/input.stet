@@ -92,6 +92,31 @@ spec fn has_own_names(row: Row, listed: [Name]) -> Bool {
     and every at, item in split_list(typed) { Name.of(split_names(item)[0]) == listed[at] }
 }
 
+// True if these pair each name in the row's types with the one before that type's first =.
+spec fn has_namings(row: Row, namings: [Naming]) -> Bool {
+  row.get("requires") is some(typed)
+    and (every item in split_list(typed) {
+      every name in split_names(item) {
+        any naming in namings { is_naming_of(item, name, naming) }
+      }
+    })
+    and every naming in namings {
+      any item in split_list(typed) {
+        any name in split_names(item) { is_naming_of(item, name, naming) }
+      }
+    }
+}
+
+spec fn is_naming_of(item: Str, name: Str, naming: Naming) -> Bool {
+  Name.of(name) == naming.name and Name.of(split_names(item)[0]) == naming.own_name
+}
+
+spec fn are_names_in(item: Str, listed: [Name]) -> Bool {
+  not listed.is_empty()
+    and listed.size == split_names(item).size
+    and every at, name in split_names(item) { Name.of(name) == listed[at] }
+}
+
 spec fn has_date(row: Row, column: Str, day: Date) -> Bool {
   row.get(column) is some(typed) and Date.parse(names.trim(typed)) == day
 }
@@ -142,6 +167,18 @@ fn read_entries(text: Str) -> Entries {
       })
       and every entry in result.listed {
         any row in Sheet.of(text).rows { rule_in(row) returns rule and rule.listed.has(entry) }
+      }
+  }
+
+  // Every name in every row stands for that row's type, and no other name stands for any.
+  claim if succeeds {
+    (every row in Sheet.of(text).rows {
+      rule_in(row) returns rule and every naming in rule.namings { result.type_names.has(naming) }
+    })
+      and every key, _ in result.type_names.own_names {
+        any row in Sheet.of(text).rows {
+          rule_in(row) returns rule and any naming in rule.namings { naming.name.key == key }
+        }
       }
   }
 
@@ -233,6 +270,7 @@ fn rule_in(row: Row) -> Rule {
       }
   }
 
+  claim if succeeds { has_namings(row, result.namings) }
   claim if succeeds { row.has_no_stray_text() }
 
   refuse_misplaced(row, hazard_columns)
@@ -240,12 +278,33 @@ fn rule_in(row: Row) -> Rule {
   permit_types = required.map(named => named[0])
   Rule {
     listed: items(row, "phrase").map(typed => Hazard { phrase: phrase(row, typed), permit_types }),
-    // An own name has a naming too, so that it can't be given to another type.
-    namings: required.flat_map(named => named.map(name => Naming { name, own_name: named[0] })),
+    namings: namings_of(required),
   }
 }
 
+// An own name has a naming too, so that it can't be given to another type.
+fn namings_of(required: [List<Name>]) -> List<Naming> {
+  claim every named in required {
+    every name in named { result.has(Naming { name, own_name: named[0] }) }
+  }
+
+  claim every naming in result {
+    any named in required { named.has(naming.name) and naming.own_name == named[0] }
+  }
+
+  required.flat_map(named => named.map(name => Naming { name, own_name: named[0] }))
+}
+
 fn add_names(row: Row, namings: [Naming], edit known: TypeNames) {
+  claim if succeeds {
+    every naming in namings { known.has(naming) }
+  }
+
+  claim every key, own_name in old known.own_names { known.own_names.get(key) == own_name }
+  claim every key, _ in known.own_names {
+    (old known.own_names).has(key) or any naming in namings { naming.name.key == key }
+  }
+
   for naming in namings {
     known.add(naming) catch e {
       fail bad_row(row, :name_taken(naming.name.text, e.earlier_type.text))
@@ -372,14 +431,25 @@ fn date(row: Row, column: Str) -> Date {
 
 // Returns each type's names, with its own name first.
 fn required_types(row: Row) -> List<List<Name>> {
+  claim if succeeds {
+    row.get("requires") is some(typed)
+      and not result.is_empty()
+      and result.size == split_list(typed).size
+      and every at, item in split_list(typed) { are_names_in(item, result[at]) }
+  }
+
   // As one type, "Entry, Gas" would be covered by a single permit that's written the same way.
   for typed in items(row, "requires") {
     if looks_like_list(names.trim(typed)) { fail bad_row(row, :ambiguous_type(typed)) }
   }
 
-  items(row, "requires").map(typed => {
-    split_names(typed).map(name => Name.of(name) else fail bad_row(row, :blank_type_name(typed)))
-  })
+  items(row, "requires").map(typed => names_of_type(row, typed))
+}
+
+fn names_of_type(row: Row, typed: Str) -> List<Name> {
+  claim if succeeds { are_names_in(typed, result) }
+
+  split_names(typed).map(name => Name.of(name) else fail bad_row(row, :blank_type_name(typed)))
 }
 
 fn phrase(row: Row, typed: Str) -> Phrase {

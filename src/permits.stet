@@ -94,6 +94,13 @@ pub fn Register.add(edit self, permit: Permit) {
 // Gives each permit its type's own name. This comes after the rows are added, since those of one
 // permit have to use the same name.
 pub fn Register.with_own_names(take self, known: TypeNames) -> Register {
+  // Nothing changes but the names of the types.
+  claim result.day == old @day
+  claim result.permits == (old @permits).map(permit => Permit {
+    ..permit,
+    permit_type: known.own_name(permit.permit_type),
+  })
+
   for edit permit in @permits { permit.permit_type = known.own_name(permit.permit_type) }
   for _, edit permit_type in @types { permit_type = known.own_name(permit_type) }
   self

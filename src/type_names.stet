@@ -9,6 +9,17 @@ pub type TypeNames { pub readonly own_names: Map<Text, Name> = Map() }
 
 pub data NameTaken { earlier_type: Name }
 
+// True if the name stands for that type, however the type's own name was spelled in its row.
+pub spec fn TypeNames.has(self, naming: Naming) -> Bool {
+  @own_names.get(naming.name.key) is some(own_name) and own_name.key == naming.own_name.key
+}
+
+// True if something typed as `name` is of this type. The rule is written apart from the code.
+pub spec fn TypeNames.means(self, name: Name, permit_type: Name) -> Bool {
+  @has(Naming { name, own_name: permit_type })
+    or (not @own_names.has(name.key) and name.key == permit_type.key)
+}
+
 pub fn TypeNames.new() -> TypeNames { TypeNames {} }
 
 // Fails if the name already stands for another type.
