@@ -217,10 +217,6 @@ pub proof fn choice_of_name_is_ignored(
       and second.permits[at].permit_type.key == row.permit_type.key
   }
 
-  prove every at, row in first.permits {
-    first.has_in_force(row) == second.has_in_force(second.permits[at])
-  }
-
   prove every permit_type: Name {
     has_permit(task, permit_type, first) == has_permit(task, permit_type, second)
   }
