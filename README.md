@@ -35,8 +35,30 @@ Phrases match whole words in any case, whatever spaces or punctuation are betwee
 "hot work" is found in "HOT-WORK" but not in "hot works". **List each form that people write,** as
 in `weld; welds; welding`. Accents count, apart from Greek ones, so list both "échafaudage" and
 "echafaudage". Crews, shifts and permit types are names, which have to be spelled alike in each
-file, apart from case and extra spaces. A name with Turkish İ or ı has to keep that letter's case
-too.
+file, apart from case and extra spaces, unless the table gives a type other names. A name with
+Turkish İ or ı has to keep that letter's case too.
+
+## Other names for a permit type
+
+If the register doesn't name a type as the hazard table does, list its other names in `requires`,
+each after a plain `=`:
+
+    phrase,requires
+    welding,Hot Work = HW = Hot Works
+    manhole,Confined Space = CS; Gas Test
+
+A permit typed `HW` or `hot works` then counts as a Hot Work permit, with its own crews, shifts,
+status and dates. The report shows only the type's own name, the one before the first `=`.
+
+Names given in any row hold for the whole table, and other rows may add to them or repeat them.
+Every row has to begin the type with its own name. `=` means nothing in a phrase or in the other two
+files, but in `requires` it always separates names, so reword a type such as `Voltage >= 1 kV`.
+
+**What's refused.** These stop the check with exit code 2, and the message gives the file and line:
+- A blank name before or after an `=`, or a comma or a line break among the names.
+- One name for two types, since one permit would then count as both. So after `Hot Work = HW`,
+  neither `Height Work = HW` nor a plain `HW` can be in `requires`.
+- A permit whose rows use different names for its type, such as `HW` and `Hot Work`.
 
 ## Which permits are in force
 
@@ -108,6 +130,9 @@ The proofs run from the text of the three files to the printed report and the ex
 - **Stray quotes.** No file is accepted that has a cell, even a heading, that may be several rows by
   the rule above.
 - **The table.** A phrase keeps all the types that it's listed with, and gets no others.
+- **Other names.** Every name in `requires` stands for the type that it's listed with, and for no
+  other. A permit is of a type exactly when it's typed with one of that type's names, from any row.
+  Which of them it has changes no verdict.
 - **The search.** A phrase is found exactly when its words are among the description's, side by side
   and in order, even where it overlaps another.
 - **The verdict.** Every task gets one. It passes exactly when each type that its phrases require
@@ -127,7 +152,7 @@ The proofs take these as given, so they're only tested:
 - How a text is cut into words, and how case, accents and invisible characters are treated. Case,
   and where a word ends, are tried for every letter in Unicode.
 - Which names, statuses and headings count as the same, and how a name is shown.
-- Which cells are blank, what only pads a date, and how a list is split at `;`.
+- Which cells are blank, what only pads a date, and how a list is split at `;` and a type at `=`.
 
 These are only tested too:
 - That a valid file is accepted, and which problem and line are reported for one that isn't. So is
@@ -141,8 +166,9 @@ These are only tested too:
   about a run that doesn't.
 
 The search, the three readers and the whole command's output are each compared with a simple model
-on generated input, and so is the report on a register with statuses and dates. One script runs
-10,000 phrases, tasks and permits, and a register of 20,000 rows.
+on generated input, and so is the report on a register with statuses and dates. Both reports are
+compared with and without other names. One script runs 10,000 phrases, tasks and permits, and a
+register of 20,000 rows, with and without 10,000 other names.
 
 The proofs rely on the claims of Stet's libraries. The one for searching checks its tables on every
 run, as it builds them.
