@@ -190,7 +190,15 @@ fn read_entries(text: Str) -> Entries {
 
   sheet = open(text, hazard_columns)
   var entries = Entries { listed: [], type_names: TypeNames.new() }
-  for row in sheet.rows {
+  for at, row in sheet.rows {
+    invariant every done in sheet.rows[..at] {
+      rule_in(done) returns rule and every entry in rule.listed { entries.listed.has(entry) }
+    }
+
+    invariant every entry in entries.listed {
+      any done in sheet.rows[..at] { rule_in(done) returns rule and rule.listed.has(entry) }
+    }
+
     Rule { listed, namings } = rule_in(row)
     entries.listed.append(listed)
     add_names(row, namings, edit entries.type_names)
