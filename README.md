@@ -125,10 +125,10 @@ has three commas. Put such a cell on one line.
 
 The proofs run from the text of the three files to the printed report and the exit code:
 - **Reading.** Unless a file is refused, it's valid CSV, and every row of it that isn't blank is
-  read, with each value taken from its own column. Nothing else is read in. No text is left without
-  a heading, unless it's to the left of them all.
-- **Stray quotes.** No file is accepted that has a cell, even a heading, that may be several rows by
-  the rule above.
+  read, with each value taken from its own column. Nothing else is read in. Text in a column with no
+  heading is refused, unless it's to the left of all the headings.
+- **Stray quotes.** A file is refused if any cell, even a heading, fits the rule under "A cell that
+  may be several rows".
 - **The table.** A phrase keeps all the types that it's listed with, and gets no others.
 - **Other names.** Every name in `requires` stands for the type that it's listed with, and for no
   other. A permit is of a type exactly when it's typed with one of that type's names, from any row.
@@ -138,10 +138,10 @@ The proofs run from the text of the three files to the printed report and the ex
 - **The verdict.** Every task gets one. It passes exactly when each type that its phrases require
   has a permit in force that names its crew and includes its shift. The order of the permits' rows
   changes no verdict.
-- **The permits.** One that's counted for a task was issued, for that type, crew and shift. None of
-  its rows withdraws it, and the row that's counted includes the day. No permit counts as two types.
-- **The day.** It's the one that `--date` gives. A permits file is accepted only if it has both date
-  columns and there's a day, or has neither and there's none.
+- **The permits.** One that's counted for a task has a row for that type, crew and shift, which
+  includes the day. No row with the same id withdraws it, and no id counts as two types.
+- **The day.** It's the one that `--date` gives. With `--date`, a permits file is refused unless it
+  has both date columns. Without it, one that has either is refused.
 - **The report.** Each task is printed once, in order, under its own verdict. Each required type has
   a line, which says MISSING exactly when no permit covers it. The summary's counts are right.
 - **The exit code.** Once the arguments are accepted, it's 2 with no report if a file or the date is
@@ -151,14 +151,17 @@ The proofs run from the text of the three files to the printed report and the ex
 The proofs take these as given, so they're only tested:
 - How a text is cut into words, and how case, accents and invisible characters are treated. Case,
   and where a word ends, are tried for every letter in Unicode.
-- Which names, statuses and headings count as the same, and how a name is shown.
+- Which ids, names, statuses and headings count as the same, and how a name is shown. Rows whose ids
+  don't count as the same, such as `HW-17` and `HW 17`, are two permits, and withdrawing one leaves
+  the other in force.
 - Which cells are blank, what only pads a date, and how a list is split at `;` and a type at `=`.
 
 These are only tested too:
 - That a valid file is accepted, and which problem and line are reported for one that isn't. So is
   refusing a repeated heading, a second row of headings, or a phrase or a type that looks like a
   list.
-- That two stray quotes in one column always leave a cell that the rule above refuses.
+- That two stray quotes in one column are caught when the rows have all their cells. If a row has
+  too few, the quotes may go unnoticed, and the rows that they join to the first are never checked.
 - The rest of the report: the line with the day, the description, the phrases and their order, the
   phrases after "for", the permits after "by", all of the "not in force" line, and the failed tasks
   in the summary.
@@ -170,5 +173,5 @@ on generated input, and so is the report on a register with statuses and dates. 
 compared with and without other names. One script runs 10,000 phrases, tasks and permits, and a
 register of 20,000 rows, with and without 10,000 other names.
 
-The proofs rely on the claims of Stet's libraries. The one for searching checks its tables on every
+The proofs rely on the claims of Stet's libraries. The search library checks its own tables on every
 run, as it builds them.
