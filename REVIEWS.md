@@ -69,3 +69,64 @@ exit 0 with no warning, where work could start without its permit. The likeliest
    symbol. Text that's copied from a PDF can have such characters.
 10. **A file may lose its rows unnoticed.** A tasks file that's cut short at "Pipe weld" passes. So
     does one with an extra last column whose lines end in U+0085 or U+2028, as "0 tasks".
+
+## 2027-01-07, of fee560a
+A second look at the same code, where the review above didn't look. One more bug was found, which
+few sites could meet. The Greek bug above is still there, and matters more.
+
+**Tried,** on the built program:
+- 4,000 generated days against a separate model, comparing the whole report byte for byte. They had
+  shuffled columns, other names, leap days, and 13,000 "not in force" lines with many ties. With one
+  or two cells blanked, 3,400 of them were refused at the right line. The release build agreed too.
+- About 9,800 signs, spaces and controls on each side of a phrase, and 4,700 letters in a crew's name
+  against their other case or decomposed form. All followed NOTES.md and README.md.
+- Missing, extra and misspelled arguments, direction marks in the report, and the habits of people
+  who fill in tables, such as wildcards, ditto marks and corrections.
+- 100,000 phrases, phrases nested 100 deep and 600,000 accents on one letter, each in about a second
+  or less. A year's register of 20,000 rows, with 200 tasks, took 0.2 s. Larger ones are in gap 19.
+
+### Bug: a phrase is missed in some scripts that are written without spaces
+
+    hazards.csv   phrase,requires
+                  ꦭꦱ꧀,Hot Work
+    tasks.csv     id,crew,shift,description
+                  T1,Steel,day,ꦭꦱ꧀ꦮꦼꦱꦶ
+    permits.csv   id,type,crews,shifts
+
+**The right answer** is FAIL and exit 1, with Hot Work missing. The description is "las wesi" (iron
+welding) in Javanese script, which has no spaces between words, and the phrase is "las". NOTES.md
+says that in a script that's written without spaces, a phrase is found anywhere in a sentence.
+
+**The program** printed PASS and `phrases: none`, and exited with 0. With a space between the two
+words, it gave the right answer. Balinese (`ᬮᬲ᭄` in `ᬮᬲ᭄ᬩᭂᬲᬶ`) and Yi (`ꀀꀁ` in `ꀀꀁꀃ`) are missed
+too. The Chinese, Japanese and Thai sentences that were tried were right.
+
+### For the owner to decide
+These go on from the ten above, and aren't counted as bugs either. Gaps 11 to 17 were each seen to
+end in exit 0 with no warning. The likeliest come first.
+
+11. **A phrase that's written as a pattern is accepted, and misses what was meant.** `weld*` misses
+    "Welding", and `scaffold(s)` misses both "scaffold" and "scaffolds". `hot work (grinding)` misses
+    "hot work". Now that `=` gives a type other names, someone may also write the phrase
+    `cutting = brazing`, which misses "Brazing". Should these be refused, as `/` is?
+12. **A description that says nothing passes.** Under a welding task, another crew's "as above" or
+    ditto mark needs no permit. Nor does a spreadsheet's `#REF!`, though a blank cell is refused.
+13. **A later row can't shorten a permit.** If one row runs to 2027-01-31, and a correction with the
+    same id ends on 2027-01-05, the permit still covers 2027-01-07.
+14. **Extra columns that look needed are ignored in the other two files too** (see gap 1). A type
+    under `requires 2` isn't required, and a phrase under `description 2` isn't found. A task whose
+    `date` column says 2027-01-08 passes with `--date 2027-01-07`, on a permit that ends on the 7th.
+15. **A row that withdraws several permits withdraws none** (see gap 4). `HW-1` still covers after a
+    Revoked row with the id `"HW-1, HW-2"`. So does `HW-17` after `HW-１７`, with full-width digits.
+16. **Two usual ways to type one word don't match.** Romanian `înălțime` (height) misses "înălţime",
+    with a cedilla. Persian `جوشکاری` (welding) misses "جوشكاري", from an Arabic keyboard. So it is
+    with Vietnamese `hóa chất` and "hoá chất", Russian `подъём` and "ПОДЪЕМ", and `60°C` and "60℃".
+17. **Stray quotes in different columns can swallow a task, even when the rows are complete.** With
+    ditto marks typed by hand, `T2,",","` and `T3,Drainage,",Sweep` become one task, which passes as
+    `T2 (crew ,, shift T3,Drainage,)`.
+18. **A file that isn't UTF-8 is refused with no line.** With a "90°" in Windows-1252 on line 302,
+    the message is only "it isn't UTF-8 text".
+19. **Memory grows with the tasks times the rows that name their crews.** Five years of closed
+    permits, in 100,000 rows, took 6 s and 925 MB for 500 tasks in 20 crews. For 1,000 tasks in 5
+    crews, they took 33 s and 7.4 GB. Just 200 permits that each name 200 crews took 6.3 GB for 1,000
+    tasks. All of these are far beyond a usual site's day.
