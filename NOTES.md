@@ -1,11 +1,7 @@
 # Notes
 
 ## Open questions
-- **What if the table gives one name to two types?** Examples are `Hot Work = HW` with
-  `Height Work = HW`, or with a row that requires plain `HW`. The ticket would count a permit typed
-  `HW` as both, which rule 2 and SPEC.md forbid, and picking one could pass a task on the wrong
-  permit. So the table is refused at the row that gives the name its second type, even if no permit
-  has that name today.
+None.
 
 ## Rules that must always hold
 1. A task passes exactly when, for every permit type that its phrases require, some permit of that
@@ -64,6 +60,8 @@
 - A phrase that's listed more than once requires all the types that it's listed with.
 - In `requires`, a type's own name is the one before the first plain `=`, and the report shows no
   other. A full-width `＝` is part of a name, and so is an `=` in any other column or file.
+- A table that gives one name to two types is refused at the row that gives the name its second
+  type, even if no permit has that name.
 - A type's names may be repeated, even its own. A blank one is refused, and so is a line break beside
   an `=`, though not one beside a `;`.
 - All scripts' commas count in a phrase, as in a required type: any punctuation that Unicode calls a
