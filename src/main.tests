@@ -203,6 +203,54 @@ test "the permits' dates and --date go together" with scenarios {
   })
 }
 
+test "a revoked permit can't count because its column isn't headed status" with scenarios {
+  heading = each("permit status", "Status:", "STATE")
+  with_site(() => {
+    permits = "id,type,crews,shifts,{heading}\nHW-1,Hot Work,Steel,day,Revoked\n"
+    advice = "head it \"status\", or if it holds something else, reword it"
+    expect check_register("", permits)
+      == refusal("permits.csv: \"{heading}\" looks like the status column; {advice}")
+  })
+}
+
+test "an expired permit can't count because its dates have other headings" with scenarios {
+  heading = each("expiry", "valid_until", "Valid To")
+  with_site(() => {
+    permits = "id,type,crews,shifts,status,{heading}\nHW-1,Hot Work,Steel,day,Active,2026-12-31\n"
+    advice = "head the dates \"valid from\" and \"valid until\" and give --date, "
+      + "or if it holds something else, reword it"
+    expect check_register("", permits)
+      == refusal("permits.csv: \"{heading}\" looks like a date column; {advice}")
+  })
+}
+
+test "extra columns are ignored beside the real status and dates, and in tasks" with scenarios {
+  with_site(() => {
+    write_file("hazards.csv", "phrase,requires\nwelding,Hot Work\n")
+    write_file(
+      "tasks.csv",
+      "id,crew,shift,description,job status\nT1,Steel,day,Welding (rails*)?,planned\n",
+    )
+    permits = """
+      id,type,crews,shifts,status,status changed by,method statement,valid from,valid until,expiry reminder
+      HW-1,Hot Work,Steel,day,Active,office,MS-4,2027-01-04,2027-01-08,sent
+      """
+    write_file("permits.csv", permits)
+    stdout = """
+      Permits checked for 2027-01-07
+
+      PASS  T1 (crew Steel, shift day)
+            task:    Welding (rails*)?
+            phrases: "welding"
+            covered: Hot Work, by HW-1
+
+      1 task: 1 passed, 0 failed
+
+      """
+    expect run_command("--date 2027-01-07 {all_files}") == CommandResult { stdout }
+  })
+}
+
 test "a --date that isn't a real day is quoted" with scenarios {
   typed = each("07/01/2027", "2027-1-7", "2027-02-29", "2027-01-07T06:00", "today", "")
   with_site(() => {
