@@ -236,6 +236,15 @@ pub fn read_permits(text: Str, day: Date? = none) -> Register {
       and Sheet.of(text).headings.has("valid until") == (day is not none)
   }
 
+  // A file that seems to have statuses or dates is never checked without them.
+  claim if succeeds {
+    every heading in Sheet.of(text).headings {
+      (if heading.contains("status") or heading == "state" {
+        Sheet.of(text).headings.has("status")
+      }) and if heading.contains("valid") or heading.contains("expir") { day is not none }
+    }
+  }
+
   // Unless the file is refused, each of its rows is one entry in the register.
   claim if succeeds {
     Sheet.of(text).is_all_of(text)

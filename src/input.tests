@@ -272,6 +272,34 @@ test "a day needs both date columns, and either column needs a day, even with no
     == (none, :no_date_columns([other]))
 }
 
+test "an extra heading is refused exactly when it suggests a status or dates that aren't read" {
+  stem = each("status", "state", "valid", "expir", "stat", "vali", "expi", "end date")
+  plain = "{each("", "permit ", "in")}{stem}{each("", "ment", "_on")}"
+  if plain == "status" { return }
+  heading = each(plain, plain.upper_ascii(), "{plain[..2].upper_ascii()}\u{ad}{plain[2..]}")
+  (has_status, has_day) = (each(false, true), each(false, true))
+
+  var columns: List<Text> = ["id", "type", "crews", "shifts"]
+  if has_status { columns.push("Status") }
+  if has_day { columns.extend(["valid from", "valid until"]) }
+  columns.insert(each(0, columns.size), " {heading} ")
+  checked_day = if has_day { some(day("2027-01-07")) } else { none }
+  problem = problem_in(() => { _ = read_permits(columns.join(","), checked_day) })
+
+  if (not has_status and (stem == "status" or plain == "state"))
+      or (not has_day and stem is "valid" | "expir") {
+    expect problem is some((none, refused)) and refused.message().starts_with("\"{heading}\"")
+  } else {
+    expect problem is none
+  }
+}
+
+test "the other two files may have any such heading" {
+  extra = "permit status,state,valid from,expiry"
+  expect read_tasks("{extra},{task_headings}a,b,c,d,T1,A,day,Weld").size == 1
+  expect read_hazards("{extra},{hazard_headings}a,b,c,d,weld,Hot").hazards.size == 1
+}
+
 test "an invisible character can't give a permit a second type, or fill a blank cell" {
   expect permit_problem("P1,Hot,A,day\nP1\u{200b},Gas,A,day")
     == (3, :two_types("P1\u{200b}", "Hot"))
