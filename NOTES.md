@@ -21,15 +21,19 @@ None.
 10. The day comes only from `--date`, and never from the clock. A file with a date column is never
     checked without a day, nor a day against a file that lacks one of the two.
 11. Without `--date`, and with no `status`, `valid from` or `valid until` column, every permit
-    counts, and the report says nothing about days or about what's in force.
+    counts, unless rule 13 refuses the file. The report says nothing about days or what's in force.
 12. A permit typed with one of a type's other names is judged as it would be with the type's own
     name, whichever row of the table gives that name.
+13. A permits file gets no report if it has no `status` column but a heading contains `status` or is
+    `state`, or if there's no `--date` but a heading contains `valid` or `expir`.
 
 ## Other rules
 - A shift is a name, and a permit lists the shifts that it includes. So a permit for `06:00-18:00`
   doesn't cover `08:00-12:00`.
 - `active` and `issued` mean that a permit stands. Any other status, in any of its rows, withdraws
   all of them, whatever that row's own crews, shifts and dates.
+- Rule 13 refuses even a file with no rows, and names the leftmost such heading. A missing column,
+  or a date column without `--date`, is reported first.
 - Only `;` makes a status a list. So `Active, extended` is one status, which withdraws the permit.
 - A row covers from its first day to its last, both included. Only the day on which a shift begins
   counts, so a night shift is covered by a permit that ends that day.

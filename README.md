@@ -21,9 +21,9 @@ and 3 if the report couldn't be written.
 ## The files
 
 Each is CSV in UTF-8, with headings in its first row. Columns may be in any order, and extra ones
-are ignored if they have a heading. A column in **bold** may hold a list, with `;` between its
-items. Put quotes around a cell that has a comma. Otherwise, what follows the comma may land in an
-extra column and be ignored.
+are ignored if they have a heading, unless it looks like a permit's status or dates. A column in
+**bold** may hold a list, with `;` between its items. Put quotes around a cell that has a comma.
+Otherwise, what follows the comma may land in an extra column and be ignored.
 
 | File | Columns | Example row |
 |-|-|-|
@@ -65,8 +65,15 @@ files, but in `requires` it always separates names, so reword a type such as `Vo
 The permits file may also have a `status` column, the two columns `valid from` and `valid until`, or
 all three. With none of them, every permit counts.
 
-**Other headings are still ignored,** such as `expiry`, `valid to` or `state`. A permit that's
-marked expired or revoked only in such a column still covers its tasks, so rename the heading.
+**A heading that's slightly off** stops the check with exit code 2, whatever its case:
+- With no `status` column, one that contains `status` or is just `state`, such as `Permit Status`.
+- With no `--date`, one that contains `valid` or `expir`, such as `valid_until` or `expiry`.
+
+Give the column its exact heading, or reword it if it holds something else, as `validated by` does.
+
+**Any other heading goes unnoticed,** such as `end date` or `permit state`. So does a second status
+column beside `status`, or `expiry` beside the two date columns. A permit that's marked expired or
+revoked only in such a column still covers its tasks, so rename the heading.
 
 **Status.** `active` and `issued`, in any case, mean that the permit stands. Any other status
 withdraws it, even `approved` or `extended`. If any row of a permit withdraws it, none of its rows
@@ -142,6 +149,8 @@ The proofs run from the text of the three files to the printed report and the ex
   includes the day. No row with the same id withdraws it, and no id counts as two types.
 - **The day.** It's the one that `--date` gives. With `--date`, a permits file is refused unless it
   has both date columns. Without it, one that has either is refused.
+- **Headings that are slightly off.** A permits file is refused if any heading fits the rule under
+  "A heading that's slightly off".
 - **The report.** Each task is printed once, in order, under its own verdict. Each required type has
   a line, which says MISSING exactly when no permit covers it. The summary's counts are right.
 - **The exit code.** Once the arguments are accepted, it's 2 with no report if a file or the date is

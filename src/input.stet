@@ -29,6 +29,8 @@ pub type Problem =
   | two_types(id: Text, earlier_type: Text)
   | no_date_columns(List<Text>)
   | no_day
+  | unread_status(heading: Text)
+  | unread_date(heading: Text)
   | bad_date(Text)
   | ends_before_start(first: Date, last: Date)
   | no_phrases
@@ -55,6 +57,11 @@ pub fn Problem.message(self) -> Text {
     :no_date_columns(columns) =>
       "there's no \"{columns.join("\" or \"")}\" column, which --date needs"
     :no_day => "the permits have dates, so give --date with the day to check them for"
+    :unread_status(heading) => "\"{heading}\" looks like the status column; head it \"status\", "
+      + "or if it holds something else, reword it"
+    :unread_date(heading) =>
+      "\"{heading}\" looks like a date column; head the dates \"valid from\" and \"valid until\" "
+        + "and give --date, or if it holds something else, reword it"
     :bad_date(typed) => "\"{typed}\" isn't a real day written as YYYY-MM-DD"
     :ends_before_start(first, last) => "the row ends on {last}, before it starts on {first}"
     :no_phrases => "there are no hazard phrases, so every task would pass"
@@ -144,6 +151,14 @@ spec fn is_permit_of(row: Row, permit: Permit) -> Bool {
     } else {
       not row.headings.has("valid from") and not row.headings.has("valid until")
     }
+}
+
+// True unless the headings suggest statuses or dates that wouldn't be checked.
+spec fn leaves_nothing_unread(headings: [Text], day: Date?) -> Bool {
+  every heading in headings {
+    (if heading.contains("status") or heading == "state" { headings.has("status") })
+      and if heading.contains("valid") or heading.contains("expir") { day is not none }
+  }
 }
 
 pub fn read_hazards(text: Str) -> hazards.Table {
@@ -236,14 +251,7 @@ pub fn read_permits(text: Str, day: Date? = none) -> Register {
       and Sheet.of(text).headings.has("valid until") == (day is not none)
   }
 
-  // A file that seems to have statuses or dates is never checked without them.
-  claim if succeeds {
-    every heading in Sheet.of(text).headings {
-      (if heading.contains("status") or heading == "state" {
-        Sheet.of(text).headings.has("status")
-      }) and if heading.contains("valid") or heading.contains("expir") { day is not none }
-    }
-  }
+  claim if succeeds { leaves_nothing_unread(Sheet.of(text).headings, day) }
 
   // Unless the file is refused, each of its rows is one entry in the register.
   claim if succeeds {
@@ -260,6 +268,7 @@ pub fn read_permits(text: Str, day: Date? = none) -> Register {
 
   sheet = open(text, permit_columns)
   check_date_columns(sheet, day)
+  refuse_unread_columns(sheet, day)
   var register = Register.new(day)
   for at, row in sheet.rows {
     invariant register.permits.size == at and register.day == day
@@ -378,6 +387,23 @@ fn check_date_columns(sheet: Sheet, day: Date?) {
     if absent != date_columns { fail Invalid { line: none, problem: :no_day } }
   } else if not absent.is_empty() {
     fail Invalid { line: none, problem: :no_date_columns(absent) }
+  }
+}
+
+// A permit that's marked revoked or expired only in an extra column would still count.
+fn refuse_unread_columns(sheet: Sheet, day: Date?) {
+  claim succeeds == leaves_nothing_unread(sheet.headings, day)
+
+  has_status = sheet.headings.has("status")
+  for at, heading in sheet.headings {
+    shown = names.single_spaced(sheet.typed_headings[at])
+    if not has_status and (heading.contains("status") or heading == "state") {
+      fail Invalid { line: none, problem: :unread_status(shown) }
+    }
+
+    if day is none and (heading.contains("valid") or heading.contains("expir")) {
+      fail Invalid { line: none, problem: :unread_date(shown) }
+    }
   }
 }
 

@@ -197,6 +197,11 @@ test "the permits' dates and --date go together" with scenarios {
     )
     expect check_register("--date 2027-01-07", "id,type,crews,shifts,valid from,expiry\n{row}\n")
       == refusal("permits.csv: there's no \"valid until\" column, which --date needs")
+    expect check_register("", "id,type,crews,shifts,state,expiry,valid from\n") == refusal(
+      "permits.csv: the permits have dates, so give --date with the day to check them for"
+    )
+    expect check_register("--date 2027-01-07", "id,type,crews,shifts,state,valid from\n")
+      == refusal("permits.csv: there's no \"valid until\" column, which --date needs")
     expect check_register("--date 2027-01-07", "id,type,crews,shifts\n") == refusal(
       "permits.csv: there's no \"valid from\" or \"valid until\" column, which --date needs"
     )

@@ -7,8 +7,13 @@ import ./names
 pub data Row { line: Size, headings: Frozen<List<Text>>, cells: List<Text> }
 
 // If the text has `damage`, `rows` has those that come before it, so that a reader can report the
-// first problem in the file. Headings are kept as their `names.key_of`.
-pub data Sheet { headings: List<Text>, rows: List<Row>, damage: Damage? }
+// first problem in the file. Each of `headings` is the `names.key_of` one of `typed_headings`.
+pub data Sheet {
+  headings: List<Text>,
+  typed_headings: List<Text>,
+  rows: List<Row>,
+  damage: Damage?,
+}
 
 pub type Damage = bad_csv(csv.ParseError) | joined_rows(line: Size)
 
@@ -106,26 +111,28 @@ fn from_filled(take records: List<Record>, damage: Damage?) -> Sheet {
 
   if records.is_empty() {
     if damage is some(error) { fail error }
-    return Sheet { headings: [], rows: [], damage }
+    return Sheet { headings: [], typed_headings: [], rows: [], damage }
   }
 
-  headings = headings_in(records.remove(0))
+  first = records.remove(0)
+  headings = headings_in(first)
+  typed_headings = first.cells
   shared_headings = Frozen.of(headings)
   var rows = List<Row>()
   for record in take records {
     if record.cells.size != headings.size {
       error = csv.ParseError { line: record.line, kind: :wrong_cell_count }
-      return Sheet { headings, rows, damage: :bad_csv(error) }
+      return Sheet { headings, typed_headings, rows, damage: :bad_csv(error) }
     }
 
     if looks_joined(record.cells) {
-      return Sheet { headings, rows, damage: :joined_rows(record.line) }
+      return Sheet { headings, typed_headings, rows, damage: :joined_rows(record.line) }
     }
 
     rows.push(Row { line: record.line, headings: shared_headings, cells: record.cells })
   }
 
-  Sheet { headings, rows, damage }
+  Sheet { headings, typed_headings, rows, damage }
 }
 
 // Returns none if no column has that heading.
