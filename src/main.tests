@@ -368,6 +368,16 @@ test "two phrases with a sign between them aren't taken for one" with scenarios 
   })
 }
 
+test "a phrase that's written as a pattern can't let a task pass" with scenarios {
+  typed = each("weld*", "scaffold(s)", "cutting = brazing", "weld*/cut*", "*")
+  with_site(() => {
+    rules = "scaffold,Work at Height\nhot work; {typed},Hot Work\n"
+    advice = "list each form, with ; between them"
+    expect check_day(rules, welding_task, permit_headings)
+      == refusal("hazards.csv, line 3: \"{typed}\" looks like a pattern; {advice}")
+  })
+}
+
 test "one permit can't count as two types that are written as one" with scenarios {
   (typed, shown) = each(
     ("Confined Space, Gas Test", "Confined Space, Gas Test"),
