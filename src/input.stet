@@ -153,6 +153,15 @@ spec fn is_permit_of(row: Row, permit: Permit) -> Bool {
     }
 }
 
+// True if none of the row's phrases has a mark that its writer would expect to match other words.
+spec fn has_no_patterns(row: Row) -> Bool {
+  row.get("phrase") is some(typed) and every item in split_list(typed) { is_literal(item) }
+}
+
+spec fn is_literal(typed: Str) -> Bool {
+  typed.chars.all(c => c is not '*' | '?' | '=' | '(' | ')' | '＊' | '？' | '＝' | '（' | '）')
+}
+
 // True unless the headings suggest statuses or dates that wouldn't be checked.
 spec fn leaves_nothing_unread(headings: [Text], day: Date?) -> Bool {
   every heading in headings {
@@ -199,6 +208,10 @@ fn read_entries(text: Str) -> Entries {
 
   claim if succeeds {
     every row in Sheet.of(text).rows { row.has_no_stray_text() }
+  }
+
+  claim if succeeds {
+    every row in Sheet.of(text).rows { has_no_patterns(row) }
   }
 
   claim if succeeds { has_no_joined_rows(text) }

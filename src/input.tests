@@ -82,6 +82,9 @@ const commas_and_semicolons = ",\u{55d}\u{60c}\u{61b}\u{7f8}\u{1363}\u{1364}\u{1
 // Five signs, their full-width forms, and a tab.
 const joining_signs = "/\\&+|\u{ff0f}\u{ff3c}\u{ff06}\u{ff0b}\u{ff5c}\t"
 
+// Five marks, and their full-width forms.
+const pattern_marks = "*?=()\u{ff0a}\u{ff1f}\u{ff1d}\u{ff08}\u{ff09}"
+
 // Tries each character in Unicode that isn't a letter, and returns those whose row is refused
 // though they aren't in `marks`, or is read though they are.
 fn misjudged_marks(marks: Str, row_with: fn(Str) -> Text) -> List<Char> {
@@ -97,9 +100,21 @@ fn misjudged_marks(marks: Str, row_with: fn(Str) -> Text) -> List<Char> {
   misjudged
 }
 
-test "a phrase is refused exactly when it has one of the marks of a list" {
-  marks = "{line_breaks}{commas_and_semicolons}{joining_signs}"
+test "a phrase is refused exactly when it has one of the marks of a list or a pattern" {
+  marks = "{line_breaks}{commas_and_semicolons}{joining_signs}{pattern_marks}"
   expect misjudged_marks(marks, mark => "\"weld{mark}grind\",Hot") == []
+}
+
+test "a pattern's mark counts anywhere in a phrase, but in no other cell" {
+  mark = "{pattern_marks.char_list()[each(0..10)]}"
+  at = each(0..=8)
+  typed = "{"hot work"[..at]}{mark}{"hot work"[at..]}"
+  expect hazard_problem("cut,Hot\nburn; {typed}; weld,Hot") is some((3, refused))
+    and refused.message().starts_with("\"{typed}\" looks like a pattern")
+
+  row = List.filled(4, typed).join(",")
+  expect hazard_problem("weld,Hot{mark}Work") is none
+  expect task_problem(row) is none and permit_problem(row) is none
 }
 
 test "a sign counts at either end of a phrase, but a tab has to be inside it" {
