@@ -26,6 +26,7 @@ None.
     name, whichever row of the table gives that name.
 13. A permits file gets no report if it has no `status` column but a heading contains `status` or is
     `state`, or if there's no `--date` but a heading contains `valid` or `expir`.
+14. A table gets no report if a phrase has `*`, `?`, `=`, `(` or `)`, plain or full-width.
 
 ## Other rules
 - A shift is a name, and a permit lists the shifts that it includes. So a permit for `06:00-18:00`
@@ -63,7 +64,7 @@ None.
 - Negation isn't understood: "no hot work" requires a hot work permit.
 - A phrase that's listed more than once requires all the types that it's listed with.
 - In `requires`, a type's own name is the one before the first plain `=`, and the report shows no
-  other. A full-width `＝` is part of a name, and so is an `=` in any other column or file.
+  other. A full-width `＝` is part of a name, and so is an `=` in the other two files.
 - A table that gives one name to two types is refused at the row that gives the name its second
   type, even if no permit has that name.
 - A type's names may be repeated, even its own. A blank one is refused, and so is a line break beside
@@ -72,6 +73,8 @@ None.
   comma or a semicolon.
 - A sign such as `/` or `+` is refused even at the start or end of a phrase, but a tab there is only
   padding. A raised `⁺`, as in "Cr⁶⁺", isn't such a sign.
+- A phrase with a mark of a pattern is refused as one, even if it also looks like a list or has no
+  words.
 - A phrase with no words is refused, and so is a hazard table with no phrases.
 - A blank cell in a needed column is refused, and never means "all". A wholly blank row is ignored.
 - Text in a column with no heading is refused, unless it's to the left of all the headings, as row

@@ -51,8 +51,8 @@ A permit typed `HW` or `hot works` then counts as a Hot Work permit, with its ow
 status and dates. The report shows only the type's own name, the one before the first `=`.
 
 Names given in any row hold for the whole table, and other rows may add to them or repeat them.
-Every row has to begin the type with its own name. `=` means nothing in a phrase or in the other two
-files, but in `requires` it always separates names, so reword a type such as `Voltage >= 1 kV`.
+Every row has to begin the type with its own name. `=` means nothing in the other two files, but in
+`requires` it always separates names, so reword a type such as `Voltage >= 1 kV`.
 
 **What's refused.** These stop the check with exit code 2, and the message gives the file and line:
 - A blank name before or after an `=`, or a comma or a line break among the names.
@@ -110,6 +110,10 @@ or semicolon, a tab, or any of `/`, `\`, `&`, `+` and `|`, plain or full-width. 
 `lock-out tag-out` finds "Lock-out/tag-out". A list in words isn't noticed: `cutting and welding` is
 one phrase, which a task with only "welding" doesn't have.
 
+**A phrase that looks like a pattern.** That's one with any of `*`, `?`, `=`, `(` and `)`, plain or
+full-width. Write `scaffold; scaffolds`, and not `scaffold(s)` or `scaffold*`. Descriptions, types,
+names and ids may have these marks. No other pattern is noticed, such as `weld%` or `scaffold[s]`.
+
 **A required type that looks like a list.** That's one in the `requires` column with a comma, a line
 break, or another script's comma or semicolon inside it. Write `Confined Space; Gas Test`. A line
 break next to a `;` is fine. No other mark is noticed: `Lockout/Tagout` and `Entry & Gas` are each
@@ -136,7 +140,8 @@ The proofs run from the text of the three files to the printed report and the ex
   heading is refused, unless it's to the left of all the headings.
 - **Stray quotes.** A file is refused if any cell, even a heading, fits the rule under "A cell that
   may be several rows".
-- **The table.** A phrase keeps all the types that it's listed with, and gets no others.
+- **The table.** A phrase keeps all the types that it's listed with, and gets no others. A table
+  is refused if any phrase has one of the marks of a pattern.
 - **Other names.** Every name in `requires` stands for the type that it's listed with, and for no
   other. A permit is of a type exactly when it's typed with one of that type's names, from any row.
   Which of them it has changes no verdict.

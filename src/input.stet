@@ -23,6 +23,7 @@ pub type Problem =
   | several_names(column: Text)
   | phrase_without_words(Text)
   | ambiguous_phrase(Text)
+  | pattern_phrase(Text)
   | ambiguous_type(Text)
   | blank_type_name(Text)
   | name_taken(name: Text, earlier_type: Text)
@@ -48,6 +49,8 @@ pub fn Problem.message(self) -> Text {
     :phrase_without_words(phrase) => "the phrase \"{phrase}\" has no words"
     :ambiguous_phrase(phrase) =>
       "\"{phrase}\" looks like a list; put ; between phrases, or a space between words"
+    :pattern_phrase(phrase) =>
+      "\"{phrase}\" looks like a pattern; list each form, with ; between them"
     :ambiguous_type(permit_type) => "\"{permit_type}\" looks like a list; put ; between types"
     :blank_type_name(permit_type) => "\"{permit_type}\" needs a name on each side of every ="
     :name_taken(name, earlier_type) =>
@@ -310,7 +313,7 @@ fn rule_in(row: Row) -> Rule {
   }
 
   claim if succeeds { has_namings(row, result.namings) }
-  claim if succeeds { row.has_no_stray_text() }
+  claim if succeeds { row.has_no_stray_text() and has_no_patterns(row) }
 
   refuse_misplaced(row, hazard_columns)
   required = required_types(row)
@@ -509,7 +512,10 @@ fn names_of_type(row: Row, typed: Str) -> List<Name> {
 }
 
 fn phrase(row: Row, typed: Str) -> Phrase {
-  claim if succeeds { Phrase.of(typed) == result }
+  claim if succeeds { Phrase.of(typed) == result and is_literal(typed) }
+
+  // The search drops these marks, so "weld*" would silently miss "welding".
+  if typed.chars.any(is_pattern_mark) { fail bad_row(row, :pattern_phrase(typed)) }
 
   // As one phrase, "welding, grinding" would silently miss a task that has either word alone.
   if looks_like_list(typed) or names.trim(typed).chars.any(is_joining_sign) {
@@ -541,4 +547,9 @@ fn is_line_break(c: Char) -> Bool { c is '\n'..='\r' | '\u{85}' | '\u{2028}' | '
 fn is_joining_sign(c: Char) -> Bool {
   c is '/' | '\\' | '&' | '+' | '|' | '\t'
     or c is '\u{ff0f}' | '\u{ff3c}' | '\u{ff06}' | '\u{ff0b}' | '\u{ff5c}'
+}
+
+fn is_pattern_mark(c: Char) -> Bool {
+  c is '*' | '?' | '=' | '(' | ')'
+    or c is '\u{ff0a}' | '\u{ff1f}' | '\u{ff1d}' | '\u{ff08}' | '\u{ff09}'  // full-width
 }

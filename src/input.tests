@@ -184,8 +184,8 @@ test "a name that's taken is reported in its turn" {
 }
 
 test "only a plain = in a required type gives another name" {
-  expect read_hazards("{hazard_headings}a = b,Hot ＝ HW").hazards
-    == [hazard("a = b", ["Hot ＝ HW"])]
+  expect read_hazards("{hazard_headings}weld,Hot ＝ HW").hazards == [hazard("weld", ["Hot ＝ HW"])]
+  expect hazard_problem("a = b,Hot") == (2, :pattern_phrase("a = b"))
 
   typed = each("a = b", "=")
   row = List.filled(4, typed).join(",")
