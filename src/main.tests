@@ -569,6 +569,50 @@ test "one permit can't count as two types that share a name" with scenarios {
   })
 }
 
+test "a Greek name or id is the same in capitals, but other accents still count" with scenarios {
+  with_site(() => {
+    tasks = "{welding_task}T2,Ομάδα Α,day,Welding pipes\nT3,Équipe,day,Welding posts\n"
+    permits = """
+      id,type,crews,shifts,status
+      Άδεια-1,Θερμή Εργασία,Steel,day,Active
+      ΑΔΕΙΑ-1,ΘΕΡΜΗ ΕΡΓΑΣΙΑ,Steel,day,Revoked
+      ΑΔΕΙΑ-2,ΘΕΡΜΗ ΕΡΓΑΣΙΑ,ΟΜΑΔΑ Α; EQUIPE,day,Active
+      """
+    stdout = """
+      FAIL  T1 (crew Steel, shift day)
+            task:    Welding rails
+            phrases: "welding"
+            MISSING: Θερμή Εργασία, for "welding"
+                     not in force: Άδεια-1 (Revoked)
+
+      PASS  T2 (crew Ομάδα Α, shift day)
+            task:    Welding pipes
+            phrases: "welding"
+            covered: Θερμή Εργασία, by ΑΔΕΙΑ-2
+
+      FAIL  T3 (crew Équipe, shift day)
+            task:    Welding posts
+            phrases: "welding"
+            MISSING: Θερμή Εργασία, for "welding"
+
+      3 tasks: 1 passed, 2 failed (T1, T3)
+
+      """
+    expect check_day("welding,Θερμή Εργασία\n", tasks, permits)
+      == CommandResult { exit_code: 1, stdout }
+  })
+}
+
+test "capitals can't give a permit with a Greek id a second type" with scenarios {
+  with_site(() => {
+    permits =
+      "{permit_headings}Άδεια-1,Confined Space,Drainage,day\nΑΔΕΙΑ-1,Gas Test,Drainage,day\n"
+    reason = "is already listed as Confined Space, and a permit has only one type"
+    expect check_register("", permits, "T1,Drainage,day,Clear manhole 4\n")
+      == refusal("permits.csv, line 3: permit ΑΔΕΙΑ-1 {reason}")
+  })
+}
+
 test "a row can't vanish between two stray quotes" with scenarios {
   (file, text, line) = each(
     ("tasks.csv", "{task_headings}T1,Alpha,day,\"Sweep yard\nT2,Delta,night,Hot work 6\"\n", 2),
