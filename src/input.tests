@@ -347,6 +347,10 @@ test "an invisible character can't hide a heading" {
   }
 }
 
+test "a heading isn't a name, so two that differ by a Greek accent aren't repeats" {
+  expect read_tasks("πότε,ποτέ,{task_headings}a,b,T1,A,day,Weld").size == 1
+}
+
 test "the problem that's reported is the first in the file" {
   expect task_problem("T1,,day,Weld\nT2,A,day{each("", ",\"Weld")}") == (2, :blank("crew"))
   expect task_problem("T1,A,day\nT2,,day,Weld\n\"") == (2, :bad_csv(:wrong_cell_count))

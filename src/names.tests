@@ -13,6 +13,44 @@ test "anything else does" {
   expect name("Crew 1-2").key != name(each("Crew 1", "Crew 12", "Crew 1.2", "Crew 1 2")).key
 }
 
+test "every Greek letter is the same as its capital, with or without its accents" {
+  var unmatched = List<Text>()
+  for code in 0x370..=0x1fff {
+    c = Char.of(u32(code)) else continue
+    if not unicode.is_lower(c) or unicode.script(c) is not :greek { continue }
+
+    typed = "λ{c}λ"
+    var capitals = ""
+    for piece in unicode.nfd(unicode.upper(typed)).chars {
+      if unicode.is_letter(piece) { capitals.push_char(piece) }
+    }
+
+    for other in [capitals, unicode.upper(typed), unicode.nfd(typed)] {
+      if name("É {other}-1").key != name("é {typed}-1").key { unmatched.push(other) }
+    }
+  }
+
+  expect (unmatched.size, unmatched.first_items(5)) == (0, [])
+}
+
+test "an accent counts on every other letter, even beside a Greek one" {
+  set_time_limit(120s)
+  var merged = List<Char>()
+  for code in 0..=0x1ffff {
+    c = Char.of(u32(code)) else continue
+    if not unicode.is_letter(c) or unicode.is_default_ignorable(c) { continue }
+    if unicode.fold_full("{c}").chars.any(part => unicode.script(part) is :greek) { continue }
+    if name("ά{c}\u{301}").key == name("ά{c}").key { merged.push(c) }
+  }
+
+  expect merged == []
+}
+
+test "different Greek letters are still different names" {
+  letters = "αβγδεζηθικλμνξοπρστυφχψω".char_list()
+  expect Set.of(letters.map(c => name("Ομάδα {c}\u{301}").key)).size == letters.size
+}
+
 test "a name is shown in the case that it was typed in" {
   expect name("  Hot   Work ").text == "Hot Work"
 }
