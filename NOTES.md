@@ -27,6 +27,7 @@ None.
 13. A permits file gets no report if it has no `status` column but a heading contains `status` or is
     `state`, or if there's no `--date` but a heading contains `valid` or `expir`.
 14. A table gets no report if a phrase has `*`, `?`, `=`, `(` or `)`, plain or full-width.
+15. Writing a Greek name or id in capitals changes no verdict.
 
 ## Other rules
 - A shift is a name, and a permit lists the shifts that it includes. So a permit for `06:00-18:00`
@@ -50,7 +51,9 @@ None.
   alarm. "hot work" is found in "hot-work", and also in "It's hot. Work indoors."
 - A word is a run of letters and digits, so "11 kV" doesn't match "11kV".
 - Accents count, since ignoring them would raise false alarms in languages such as Vietnamese. Greek
-  ones don't, since capitals drop them.
+  ones don't, in a phrase, a name or an id, since capitals drop them. That's any mark on a Greek
+  letter. A `΄` that's typed by itself is punctuation, so `Α΄` and `Α` are two crews. Two headings
+  that differ by a Greek accent aren't repeats.
 - An apostrophe separates words, even U+02BC, which Unicode calls a letter. Stretching an Arabic
   word doesn't change it.
 - In a script that's written without spaces, such as Chinese, Japanese or Thai, each letter counts

@@ -35,8 +35,9 @@ Phrases match whole words in any case, whatever spaces or punctuation are betwee
 "hot work" is found in "HOT-WORK" but not in "hot works". **List each form that people write,** as
 in `weld; welds; welding`. Accents count, apart from Greek ones, so list both "échafaudage" and
 "echafaudage". Crews, shifts and permit types are names, which have to be spelled alike in each
-file, apart from case and extra spaces, unless the table gives a type other names. A name with
-Turkish İ or ı has to keep that letter's case too.
+file, apart from case, Greek accents and extra spaces, unless the table gives a type other names. Ids
+are compared in the same way, so `ΑΔΕΙΑ-1` is `Άδεια-1`. A name with Turkish İ or ı has to keep
+that letter's case too.
 
 ## Other names for a permit type
 
@@ -167,7 +168,8 @@ The proofs take these as given, so they're only tested:
   and where a word ends, are tried for every letter in Unicode.
 - Which ids, names, statuses and headings count as the same, and how a name is shown. Rows whose ids
   don't count as the same, such as `HW-17` and `HW 17`, are two permits, and withdrawing one leaves
-  the other in force.
+  the other in force. Every Greek letter is tried against its capital, and generated days with Greek
+  names in either case are compared with the same days in English.
 - Which cells are blank, what only pads a date, and how a list is split at `;` and a type at `=`.
 
 These are only tested too:

@@ -13,7 +13,25 @@ pub fn Name.of(typed: Str) -> Name? {
 
 // Punctuation counts, so that crew "1-2" is never taken for crew "1.2" or crew "12". Invisible
 // characters don't, or one permit could be listed as two that look alike.
-pub fn key_of(typed: Str) -> Text { unicode.name_key(single_spaced(visible(typed))) }
+fn key_of(typed: Str) -> Text {
+  key = heading_key(typed)
+  if key.is_ascii() { key } else { without_greek_accents(unicode.nfd(key)) }
+}
+
+// Headings are compared as names are, except that Greek accents count.
+pub fn heading_key(typed: Str) -> Text { unicode.name_key(single_spaced(visible(typed))) }
+
+// Greek drops its accents in capitals, so they can't count if case doesn't.
+pub fn without_greek_accents(decomposed: Str) -> Text {
+  var kept = "", base: Char = ' '
+  for c in decomposed.chars {
+    is_accent = unicode.category(c) is :nonspacing_mark | :spacing_mark
+    if not is_accent { base = c }
+    if not is_accent or unicode.script(base) is not :greek { kept.push_char(c) }
+  }
+
+  kept
+}
 
 // Returns whether the text has only whitespace and invisible characters.
 pub fn is_blank(typed: Str) -> Bool { typed.chars.all(c => is_unseen(c)) }

@@ -7,7 +7,7 @@ import ./names
 pub data Row { line: Size, headings: Frozen<List<Text>>, cells: List<Text> }
 
 // If the text has `damage`, `rows` has those that come before it, so that a reader can report the
-// first problem in the file. Each of `headings` is the `names.key_of` one of `typed_headings`.
+// first problem in the file. `headings` has the `names.heading_key` of each typed heading.
 pub data Sheet {
   headings: List<Text>,
   typed_headings: List<Text>,
@@ -75,7 +75,7 @@ spec fn without_blanks(written: [List<Text>]) -> [List<Text>] {
 
 spec fn Sheet.has_rows(self, filled: [List<Text>]) -> Bool {
   if filled.is_empty() { return @headings.is_empty() and @rows.is_empty() }
-  @headings == filled[0].map(typed => names.key_of(typed))
+  @headings == filled[0].map(typed => names.heading_key(typed))
     and @rows.map(row => row.cells) == filled[1..]
     and every row in @rows {
       row.headings == @headings and row.cells.size == @headings.size
@@ -161,7 +161,7 @@ pub fn Row.stray_text(self) -> Str? {
 
 // Returns whether the row's cells include all of these headings, in any order.
 pub fn Row.spells_out(self, headings: [Text]) -> Bool {
-  headings.all(heading => @cells.any(typed => names.key_of(typed) == heading))
+  headings.all(heading => @cells.any(typed => names.heading_key(typed) == heading))
 }
 
 fn records_in(text: Str) -> Records {
@@ -194,10 +194,12 @@ fn records_in(text: Str) -> Records {
 
 // Any number of columns may have no heading, but no other heading may be repeated.
 fn headings_in(record: Record) -> List<Text> {
-  claim if succeeds { result == record.cells.map(typed => names.key_of(typed)) }
+  claim if succeeds {
+    result == record.cells.map(typed => names.heading_key(typed))
+  }
 
   if looks_joined(record.cells) { fail Damage.joined_rows(record.line) }
-  headings = record.cells.map(typed => names.key_of(typed))
+  headings = record.cells.map(typed => names.heading_key(typed))
   var seen = Set<Text>()
   for heading in headings {
     if not heading.is_empty() and not seen.add(heading) {

@@ -78,18 +78,6 @@ fn is_written_without_spaces(letter: Char) -> Bool {
 // Removes differences of case and of how a letter was typed. Turkish pairs İ with i and I with ı,
 // so all four become i. The normal form splits the other Latin ligatures, but not œ and æ.
 fn fold(text: Str) -> Text {
-  folded = without_greek_accents(unicode.fold_full(unicode.nfkd(text)))
+  folded = names.without_greek_accents(unicode.fold_full(unicode.nfkd(text)))
   folded.replace("i\u{307}", "i").replace("ı", "i").replace("œ", "oe").replace("æ", "ae")
-}
-
-// Greek drops its accents in capitals, so they can't count if case doesn't.
-fn without_greek_accents(decomposed: Str) -> Text {
-  var kept = "", base: Char = ' '
-  for c in decomposed.chars {
-    is_accent = role(c) is :accent
-    if not is_accent { base = c }
-    if not is_accent or unicode.script(base) is not :greek { kept.push_char(c) }
-  }
-
-  kept
 }
