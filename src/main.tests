@@ -560,6 +560,41 @@ test "a blank or a list among a type's names is refused" with scenarios {
   })
 }
 
+test "a type with >= or <= in it is one name" with scenarios {
+  with_site(() => {
+    rules = "switchgear,Voltage >= 1 kV\nsubstation,Voltage >= 11 kV = HV\nlamps,Voltage<=50 V\n"
+    tasks = """
+      T1,Sparks,day,Switchgear and lamps in the substation
+      T2,Civils,day,Dig in the substation
+      """
+    permits = """
+      id,type,crews,shifts
+      P1,Voltage >= 1 kV,Sparks; Civils,day
+      P2,HV,Sparks,day
+      P3,1 kV,Civils,day
+      P4,11 kV,Civils,day
+      P5,voltage<=50 v,Sparks,day
+      """
+    stdout = """
+      PASS  T1 (crew Sparks, shift day)
+            task:    Switchgear and lamps in the substation
+            phrases: "switchgear", "substation", "lamps"
+            covered: Voltage >= 1 kV, by P1
+            covered: Voltage >= 11 kV, by P2
+            covered: Voltage<=50 V, by P5
+
+      FAIL  T2 (crew Civils, shift day)
+            task:    Dig in the substation
+            phrases: "substation"
+            MISSING: Voltage >= 11 kV, for "substation"
+
+      2 tasks: 1 passed, 1 failed (T2)
+
+      """
+    expect check_day(rules, tasks, permits) == CommandResult { exit_code: 1, stdout }
+  })
+}
+
 test "one permit can't count as two types that share a name" with scenarios {
   with_site(() => {
     rules = "welding,Hot Work = HW\nrails,{each("Height Work = HW", "HW")}\n"
