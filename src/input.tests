@@ -194,6 +194,38 @@ test "only a plain = in a required type gives another name" {
     == [Task { id: name(typed), crew: name(typed), shift: name(typed), description: typed }]
 }
 
+// Returns every text of up to `length` of these pieces.
+fn texts_of(pieces: [Str], length: Int) -> List<Text> {
+  if length == 0 { return [""] }
+  var all: List<Text> = [""]
+  for rest in texts_of(pieces, length - 1) { all.append(pieces.map(piece => "{piece}{rest}")) }
+  all
+}
+
+test "a type has the names that were written, however its signs are mixed" {
+  var misread = List<Text>()
+  for signs in texts_of(["=", "<", ">", "＞", "＝", " ", "\u{200b}", "é"], 4) {
+    for typed in ["{signs}b", "a{signs}"] {
+      // # stands for an = that's part of a name.
+      hidden = typed.replace("<=", "<#").replace(">=", ">#")
+      written = hidden.split('=').map(part => Name.of(part.replace("#", "=")))
+      entries = read_entries("{hazard_headings}weld,{typed}") catch e {
+        if not written.has(none) or e.problem is not :blank_type_name(_) { misread.push(typed) }
+        continue
+      }
+
+      if written.has(none)
+          or written[0] != entries.listed[0].permit_types[0]
+          or Set.of(written.filter_map(named => named?.key))
+            != Set.of(entries.type_names.own_names.keys()) {
+        misread.push(typed)
+      }
+    }
+  }
+
+  expect (misread.size, misread.first_items(5)) == (0, [])
+}
+
 test "a permit's type, an id, a crew or a shift may have a comma or a line break" {
   typed = "a{each(",", "、", "\n")}b"
   row = List.filled(4, "\"{typed}\"").join(",")
