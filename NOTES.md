@@ -66,8 +66,10 @@ None.
   blank.
 - Negation isn't understood: "no hot work" requires a hot work permit.
 - A phrase that's listed more than once requires all the types that it's listed with.
-- In `requires`, a type's own name is the one before the first plain `=`, and the report shows no
-  other. A full-width `＝` is part of a name, and so is an `=` in the other two files.
+- In `requires`, a type's own name is its first, and the report shows no other. A full-width `＝` is
+  part of a name, and so is an `=` in the other two files.
+- An `=` is part of a type's name only straight after a plain `<` or `>`. So `> =`, `=>` and `＞=`
+  separate names, and so does the second `=` of `>==`.
 - A table that gives one name to two types is refused at the row that gives the name its second
   type, even if no permit has that name.
 - A type's names may be repeated, even its own. A blank one is refused, and so is a line break beside

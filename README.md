@@ -49,14 +49,16 @@ each after a plain `=`:
     manhole,Confined Space = CS; Gas Test
 
 A permit typed `HW` or `hot works` then counts as a Hot Work permit, with its own crews, shifts,
-status and dates. The report shows only the type's own name, the one before the first `=`.
+status and dates. The report shows only the type's own name, which is its first.
 
 Names given in any row hold for the whole table, and other rows may add to them or repeat them.
-Every row has to begin the type with its own name. `=` means nothing in the other two files, but in
-`requires` it always separates names, so reword a type such as `Voltage >= 1 kV`.
+Every row has to begin the type with its own name. `=` means nothing in the other two files.
+
+An `=` straight after a plain `<` or `>` is part of the name, so `Voltage >= 11 kV = HV` is one type
+with one other name. Every other `=` in `requires` separates names, even in `=>` or `> =`.
 
 **What's refused.** These stop the check with exit code 2, and the message gives the file and line:
-- A blank name before or after an `=`, or a comma or a line break among the names.
+- A blank name beside an `=` that separates names, or a comma or a line break among the names.
 - One name for two types, since one permit would then count as both. So after `Hot Work = HW`,
   neither `Height Work = HW` nor a plain `HW` can be in `requires`.
 - A permit whose rows use different names for its type, such as `HW` and `Hot Work`.

@@ -94,7 +94,7 @@ spec fn has_names(row: Row, column: Str, listed: [Name]) -> Bool {
     and every at, item in split_list(typed) { Name.of(item) == listed[at] }
 }
 
-// True if `listed` has the name before the first = of each of the row's types.
+// True if `listed` has the first name of each of the row's types.
 spec fn has_own_names(row: Row, listed: [Name]) -> Bool {
   row.get("requires") is some(typed)
     and not listed.is_empty()
@@ -102,7 +102,7 @@ spec fn has_own_names(row: Row, listed: [Name]) -> Bool {
     and every at, item in split_list(typed) { Name.of(split_names(item)[0]) == listed[at] }
 }
 
-// True if these pair each name in the row's types with the one before that type's first =.
+// True if these pair each name in the row's types with that type's first name.
 spec fn has_namings(row: Row, namings: [Naming]) -> Bool {
   row.get("requires") is some(typed)
     and (every item in split_list(typed) {
@@ -458,8 +458,19 @@ fn split_list(typed: Str) -> List<Str> {
   typed.split(list_separator).filter(item => not is_blank(item)).map(item => unicode.trim(item))
 }
 
-// Returns the names in a type such as "Hot Work = HW", even the blank ones.
-fn split_names(typed: Str) -> List<Str> { typed.split(name_separator).list() }
+// Returns the names in a type such as "Voltage >= 11 kV = HV", even the blank ones. The = of a <=
+// or a >= is part of a name.
+fn split_names(typed: Str) -> List<Str> {
+  var listed = List<Str>(), start = 0
+  for at, byte in typed.bytes {
+    if byte != name_separator or (at > 0 and typed[at - 1] is '<' | '>') { continue }
+    listed.push(typed[start..at])
+    start = at + 1
+  }
+
+  listed.push(typed[start..])
+  listed
+}
 
 // Fails if the cell has no items.
 fn items(row: Row, column: Str) -> List<Str> {
