@@ -110,6 +110,9 @@ test "a phrase is found in a sentence that's written without spaces" {
   expect finds("溶接", "3階で溶接を行う")
   expect finds("ガス", each("プロパンガスボンベ", "ﾌﾟﾛﾊﾟﾝｶﾞｽﾎﾞﾝﾍﾞ"))
   expect finds("งานเชื่อม", "ทำงานเชื่อมที่ชั้นสาม")
+  expect finds("ᬮᬲ᭄", "ᬮᬲ᭄ᬩᭂᬲᬶ")
+  expect finds("ᨒᨔ", "ᨆᨒᨔᨅᨛᨔᨗ")
+  expect finds("ㄏㄢ\u{02cb}ㄐㄧㄝ", "ㄙㄢㄌㄡㄏㄢ\u{02cb}ㄐㄧㄝㄍㄨㄢˇ")
   expect finds("hot work", "三楼hot work作业")
   expect not finds("动火作业", "动火前作业")
   expect not finds("カス", "ガス")

@@ -648,6 +648,28 @@ test "capitals can't give a permit with a Greek id a second type" with scenarios
   })
 }
 
+test "a phrase in Javanese or Yi is found inside a sentence" with scenarios {
+  with_site(() => {
+    tasks = "T1,Steel,day,ꦭꦱ꧀ꦮꦼꦱꦶ\nT2,Steel,day,ꀀꀁꀃ\n"
+    stdout = """
+      FAIL  T1 (crew Steel, shift day)
+            task:    ꦭꦱ꧀ꦮꦼꦱꦶ
+            phrases: "ꦭꦱ꧀"
+            MISSING: Hot Work, for "ꦭꦱ꧀"
+
+      FAIL  T2 (crew Steel, shift day)
+            task:    ꀀꀁꀃ
+            phrases: "ꀀꀁ"
+            MISSING: Hot Work, for "ꀀꀁ"
+
+      2 tasks: 0 passed, 2 failed (T1, T2)
+
+      """
+    expect check_day("ꦭꦱ꧀; ꀀꀁ,Hot Work\n", tasks, permit_headings)
+      == CommandResult { exit_code: 1, stdout }
+  })
+}
+
 test "a row can't vanish between two stray quotes" with scenarios {
   (file, text, line) = each(
     ("tasks.csv", "{task_headings}T1,Alpha,day,\"Sweep yard\nT2,Delta,night,Hot work 6\"\n", 2),
