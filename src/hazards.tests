@@ -119,14 +119,17 @@ test "a phrase is found in a sentence that's written without spaces" {
 }
 
 // The letters in these blocks don't join a word, by Unicode's rules for word boundaries (UAX 29).
+// Those rules join the letters in the last two lines, but they're written without spaces too.
 fn is_in_an_unspaced_block(code: Int) -> Bool {
   code is 0xe00..=0xeff | 0x1000..=0x109f | 0x1780..=0x17ff | 0x1950..=0x19df | 0x1a20..=0x1aaf
     or code is 0x3006 | 0x3031..=0x3035 | 0x3040..=0x30ff | 0x31f0..=0x9fff | 0xf900..=0xfaff
     or code is 0xa9e0..=0xa9ff | 0xaa60..=0xaadf | 0x11700..=0x1174f | 0x16ff2..=0x1b2ff
     or code >= 0x20000
+    or code is 0x1a00..=0x1a1f | 0x1b00..=0x1b7f | 0xa980..=0xa9df  // Buginese, Balinese, Javanese
+    or code is 0x3100..=0x312f | 0x31a0..=0x31bf | 0xa000..=0xa48f  // Bopomofo, Yi
 }
 
-test "a letter joins a word exactly when Unicode's own rules for words say so" {
+test "a letter joins a word exactly when its script is written with spaces" {
   set_time_limit(120s)
   hazard_table = table_of([hazard("weld", ["Hot"])])
   var wrong = List<Char>()
