@@ -56,8 +56,8 @@ None.
   that differ by a Greek accent aren't repeats.
 - An apostrophe separates words, even U+02BC, which Unicode calls a letter. Stretching an Arabic
   word doesn't change it.
-- In a script that's written without spaces, such as Chinese, Japanese or Thai, each letter counts
-  as a word. So a phrase is found anywhere in such a sentence, even inside a longer word.
+- In the scripts that README.md lists as written without spaces, each letter counts as a word, with
+  the vowel signs and other marks that are on it. Bopomofo's spacing tone marks are punctuation.
 - Invisible characters in a phrase or a description are ignored, except that a zero-width space
   separates words. Ligatures, full-width letters, subscript digits and Roman numerals match their
   plain forms, and Turkish İ and ı match i. Superscript digits and symbols, such as ², ™ and ㎸,

@@ -39,6 +39,11 @@ file, apart from case, Greek accents and extra spaces, unless the table gives a 
 are compared in the same way, so `ΑΔΕΙΑ-1` is `Άδεια-1`. A name with Turkish İ or ı has to keep
 that letter's case too.
 
+In these scripts, which are written without spaces, a phrase is found anywhere in a sentence, even
+inside a longer word: Chinese (Han), Bopomofo, Japanese (Hiragana and Katakana), Thai, Lao, Khmer,
+Myanmar, Javanese, Balinese, Buginese, Yi, Tai Le, New Tai Lue, Tai Tham, Tai Viet, Ahom, Tangut,
+Nüshu and Khitan Small Script. In any other, it needs a space or punctuation on each side.
+
 ## Other names for a permit type
 
 If the register doesn't name a type as the hazard table does, list its other names in `requires`,

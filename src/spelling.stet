@@ -70,6 +70,7 @@ fn is_written_without_spaces(letter: Char) -> Bool {
   match unicode.script(letter) {
     :han | :hiragana | :katakana | :thai | :lao | :khmer | :myanmar => true
     :tai_le | :new_tai_lue | :tai_tham | :tai_viet | :ahom => true
+    :javanese | :balinese | :buginese | :yi | :bopomofo => true
     :tangut | :nushu | :khitan_small_script => true
     else => letter is 'ー' | '〆' | '〱'..='〵'  // Japanese scripts share these.
   }
