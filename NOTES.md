@@ -52,8 +52,8 @@ None.
 - A word is a run of letters and digits, so "11 kV" doesn't match "11kV".
 - Accents count, since ignoring them would raise false alarms in languages such as Vietnamese. Greek
   ones don't, in a phrase, a name or an id, since capitals drop them. That's any mark on a Greek
-  letter. A `΄` that's typed by itself is punctuation, so `Α΄` and `Α` are two crews. Two headings
-  that differ by a Greek accent aren't repeats.
+  letter, except that a subscript iota counts as ι. A `΄` that's typed by itself is punctuation, so
+  `Α΄` and `Α` are two crews. Two headings that differ by a Greek accent aren't repeats.
 - An apostrophe separates words, even U+02BC, which Unicode calls a letter. Stretching an Arabic
   word doesn't change it.
 - In the scripts that README.md lists as written without spaces, each letter counts as a word, with

@@ -35,8 +35,8 @@ Phrases match whole words in any case, whatever spaces or punctuation are betwee
 "hot work" is found in "HOT-WORK" but not in "hot works". **List each form that people write,** as
 in `weld; welds; welding`. Accents count, apart from Greek ones, so list both "échafaudage" and
 "echafaudage". Crews, shifts and permit types are names, which have to be spelled alike in each
-file, apart from case, Greek accents and extra spaces, unless the table gives a type other names. Ids
-are compared in the same way, so `ΑΔΕΙΑ-1` is `Άδεια-1`. A name with Turkish İ or ı has to keep
+file, apart from case, Greek accents and extra spaces, unless the table gives a type other names.
+Ids are compared in the same way, so `ΑΔΕΙΑ-1` is `Άδεια-1`. A name with Turkish İ or ı has to keep
 that letter's case too.
 
 In these scripts, which are written without spaces, a phrase is found anywhere in a sentence, even
@@ -71,7 +71,7 @@ with one other name. Every other `=` in `requires` separates names, even in `=>`
 ## Which permits are in force
 
 The permits file may also have a `status` column, the two columns `valid from` and `valid until`, or
-all three. With none of them, every permit counts.
+all three. With none of them, every permit counts, unless a heading suggests one.
 
 **A heading that's slightly off** stops the check with exit code 2, whatever its case:
 - With no `status` column, one that contains `status` or is just `state`, such as `Permit Status`.
@@ -163,7 +163,7 @@ The proofs run from the text of the three files to the printed report and the ex
 - **The day.** It's the one that `--date` gives. With `--date`, a permits file is refused unless it
   has both date columns. Without it, one that has either is refused.
 - **Headings that are slightly off.** A permits file is refused if any heading fits the rule under
-  "A heading that's slightly off".
+  "A heading that's slightly off". Ignoring the heading's case is only tested.
 - **The report.** Each task is printed once, in order, under its own verdict. Each required type has
   a line, which says MISSING exactly when no permit covers it. The summary's counts are right.
 - **The exit code.** Once the arguments are accepted, it's 2 with no report if a file or the date is
@@ -177,7 +177,8 @@ The proofs take these as given, so they're only tested:
   don't count as the same, such as `HW-17` and `HW 17`, are two permits, and withdrawing one leaves
   the other in force. Every Greek letter is tried against its capital, and generated days with Greek
   names in either case are compared with the same days in English.
-- Which cells are blank, what only pads a date, and how a list is split at `;` and a type at `=`.
+- Which cells are blank, what only pads a date, how a list is split at `;`, and which `=` separates
+  a type's names.
 
 These are only tested too:
 - That a valid file is accepted, and which problem and line are reported for one that isn't. So is
