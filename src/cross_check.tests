@@ -1,12 +1,4 @@
-import ./helpers { hazard, marked, name, permit }
-
-// Assesses a task for crew Alpha on the day shift.
-fn assessed(found: [Hazard], issued: [Permit]) -> Assessment {
-  var register = Register.new(none)
-  for entry in issued { register.add(entry) }
-  task = Task { id: name("T1"), crew: name("Alpha"), shift: name("day"), description: "Work" }
-  assess(task, found, register)
-}
+import ./helpers { assessed, hazard, marked, name, permit }
 
 fn Assessment.missing(self) -> List<Text> {
   @requirements.filter(needed => needed.is_missing()).map(needed => needed.permit_type.text)

@@ -1,4 +1,4 @@
-import ./helpers { hazard }
+import ./helpers { greek_words, hazard }
 
 fn table_of(entries: [Hazard]) -> Table { Table.of(entries) else panic("the table is small") }
 
@@ -61,17 +61,9 @@ test "every letter that has another case matches it" {
 }
 
 test "every Greek letter matches its capital, as that's written inside a word" {
-  var unmatched = List<Char>()
-  for code in 0x370..=0x1fff {
-    c = Char.of(u32(code)) else continue
-    if not unicode.is_lower(c) or unicode.script(c) is not :greek { continue }
-
-    var capitals = ""
-    for piece in unicode.nfd(unicode.upper("λ{c}λ")).chars {
-      if unicode.is_letter(piece) { capitals.push_char(piece) }
-    }
-
-    if not (finds("λ{c}λ", capitals) and finds(capitals, "λ{c}λ")) { unmatched.push(c) }
+  var unmatched = List<Text>()
+  for (small, capitals) in greek_words() {
+    if not (finds(small, capitals) and finds(capitals, small)) { unmatched.push(small) }
   }
 
   expect unmatched == []

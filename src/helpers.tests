@@ -1,7 +1,14 @@
+// What the tests of several modules share.
 import time { Date }
+import unicode
+import ./cross_check { Assessment, Task }
 import ./hazards { Hazard, Phrase }
 import ./names { Name }
-import ./permits { Period, Permit }
+import ./permits { Period, Permit, Register }
+
+pub const hazard_headings = "phrase,requires\n"
+pub const task_headings = "id,crew,shift,description\n"
+pub const permit_headings = "id,type,crews,shifts\n"
 
 pub fn name(typed: Str) -> Name { Name.of(typed) else panic("a test's name is blank") }
 
@@ -29,4 +36,37 @@ pub fn hazard(phrase: Str, permit_types: [Str]) -> Hazard {
     phrase: Phrase.of(phrase) else panic("a test's phrase has no words"),
     permit_types: permit_types.map(permit_type => name(permit_type)),
   }
+}
+
+// Assesses a task for crew Alpha on the day shift.
+pub fn assessed(
+  found: [Hazard],
+  issued: [Permit],
+  id: Str = "T1",
+  description: Str = "Work",
+) -> Assessment {
+  var register = Register.new(none)
+  for entry in issued { register.add(entry) }
+  task = Task { id: name(id), crew: name("Alpha"), shift: name("day"), description }
+  cross_check.assess(task, found, register)
+}
+
+// Returns a word for each small Greek letter, with that letter in its middle. Beside it is the word
+// in capitals, which Greek writes without accents.
+pub fn greek_words() -> List<(Text, Text)> {
+  var words = List<(Text, Text)>()
+  for code in 0x370..=0x1fff {
+    c = Char.of(u32(code)) else continue
+    if not unicode.is_lower(c) or unicode.script(c) is not :greek { continue }
+
+    small = "λ{c}λ"
+    var capitals = ""
+    for piece in unicode.nfd(unicode.upper(small)).chars {
+      if unicode.is_letter(piece) { capitals.push_char(piece) }
+    }
+
+    words.push((small, capitals))
+  }
+
+  words
 }

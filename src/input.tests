@@ -1,8 +1,6 @@
-import ./helpers { dated, day, hazard, name, permit }
-
-const hazard_headings = "phrase,requires\n"
-const task_headings = "id,crew,shift,description\n"
-const permit_headings = "id,type,crews,shifts\n"
+import ./helpers {
+  dated, day, hazard, hazard_headings, name, permit, permit_headings, task_headings,
+}
 
 test "a row of the hazard table may list several phrases and several types" {
   hazard_table = read_hazards("{hazard_headings}welding; hot work,Hot;Fire Watch;\ntank,Entry\n")

@@ -1,17 +1,17 @@
 // These tests run the real main on a simulated machine.
 import server/scenarios { CommandResult, run_command, start_command, write_file }
+import ./helpers { hazard_headings, permit_headings, task_headings }
 
 const all_files = "hazards.csv tasks.csv permits.csv"
-const task_headings = "id,crew,shift,description\n"
 
 fn with_site(scene: fn()) {
   scenarios.run(
     main,
     autostart: false,
     files: [
-      ("hazards.csv", "phrase,requires\nhot work,Hot\nconfined space,Entry;Gas\n"),
+      ("hazards.csv", "{hazard_headings}hot work,Hot\nconfined space,Entry;Gas\n"),
       ("tasks.csv", "{task_headings}T1,Alpha,day,HOT WORK on the stairs\n"),
-      ("permits.csv", "id,type,crews,shifts\nP1,Hot,Alpha;Bravo,day\n"),
+      ("permits.csv", "{permit_headings}P1,Hot,Alpha;Bravo,day\n"),
     ],
     scene,
   )
@@ -202,7 +202,7 @@ test "the permits' dates and --date go together" with scenarios {
     )
     expect check_register("--date 2027-01-07", "id,type,crews,shifts,state,valid from\n")
       == refusal("permits.csv: there's no \"valid until\" column, which --date needs")
-    expect check_register("--date 2027-01-07", "id,type,crews,shifts\n") == refusal(
+    expect check_register("--date 2027-01-07", permit_headings) == refusal(
       "permits.csv: there's no \"valid from\" or \"valid until\" column, which --date needs"
     )
   })
@@ -231,7 +231,7 @@ test "an expired permit can't count because its dates have other headings" with 
 
 test "extra columns are ignored beside the real status and dates, and in tasks" with scenarios {
   with_site(() => {
-    write_file("hazards.csv", "phrase,requires\nwelding,Hot Work\n")
+    write_file("hazards.csv", "{hazard_headings}welding,Hot Work\n")
     write_file(
       "tasks.csv",
       "id,crew,shift,description,job status\nT1,Steel,day,Welding (rails*)?,planned\n",
@@ -292,7 +292,7 @@ test "a bad file is named, and no report is printed" with scenarios {
     expect run_command("hazards.csv permits.csv tasks.csv")
       == refusal("permits.csv: there's no \"crew\" column")
 
-    write_file("permits.csv", "id,type,crews,shifts\nP1,Hot,Alpha,day\nP1,Gas,Alpha,day\n")
+    write_file("permits.csv", "{permit_headings}P1,Hot,Alpha,day\nP1,Gas,Alpha,day\n")
     expect run_command(all_files) == refusal(
       "permits.csv, line 3: permit P1 is already listed as Hot, and a permit has only one type"
     )
@@ -304,11 +304,11 @@ test "a bad file is named, and no report is printed" with scenarios {
 
 test "each problem in a row is explained, with its file and line" with scenarios {
   (file, text, message) = each(
-    ("hazards.csv", "phrase,requires\n", ": there are no hazard phrases, so every task would pass"),
-    ("hazards.csv", "phrase,requires\n--,Hot\n", ", line 2: the phrase \"--\" has no words"),
+    ("hazards.csv", hazard_headings, ": there are no hazard phrases, so every task would pass"),
+    ("hazards.csv", "{hazard_headings}--,Hot\n", ", line 2: the phrase \"--\" has no words"),
     (
       "hazards.csv",
-      "phrase,requires\n\"cut, weld\",Hot\n",
+      "{hazard_headings}\"cut, weld\",Hot\n",
       ", line 2: \"cut, weld\" looks like a list; put ; between phrases, or a space between words",
     ),
     ("tasks.csv", "{task_headings}\nT1,,day,Weld\n", ", line 3: \"crew\" is blank"),
@@ -362,7 +362,7 @@ test "two phrases with a sign between them aren't taken for one" with scenarios 
     ("scaffold,Work at Height\nhot work; cutting & welding,Hot Work\n", 3, "cutting & welding"),
   )
   with_site(() => {
-    write_file("hazards.csv", "phrase,requires\n{rows}")
+    write_file("hazards.csv", "{hazard_headings}{rows}")
     write_file("tasks.csv", "{task_headings}T1,Steel,day,Welding stair rails\n")
     expect run_command(all_files) == list_refusal(line, typed)
   })
@@ -384,9 +384,9 @@ test "one permit can't count as two types that are written as one" with scenario
     ("Confined Space\nGas Test", "Confined Space\\x0aGas Test"),
   )
   with_site(() => {
-    write_file("hazards.csv", "phrase,requires\nmanhole,\"{typed}\"\n")
+    write_file("hazards.csv", "{hazard_headings}manhole,\"{typed}\"\n")
     write_file("tasks.csv", "{task_headings}T1,Drainage,day,Clear manhole 4\n")
-    write_file("permits.csv", "id,type,crews,shifts\nCS-1,\"{typed}\",Drainage,day\n")
+    write_file("permits.csv", "{permit_headings}CS-1,\"{typed}\",Drainage,day\n")
     expect run_command(all_files)
       == refusal("hazards.csv, line 2: \"{shown}\" looks like a list; put ; between types")
   })
@@ -396,12 +396,12 @@ test "a type may have a slash, and a description or a permit any mark of a list"
   with_site(() => {
     write_file(
       "hazards.csv",
-      "phrase,requires\nlock-out tag-out,Lockout/Tagout\nmanhole,\"Confined Space;\nGas Test\"\n",
+      "{hazard_headings}lock-out tag-out,Lockout/Tagout\nmanhole,\"Confined Space;\nGas Test\"\n",
     )
     write_file("tasks.csv", "{task_headings}T1,M&E,day,Lock-out/tag-out of the pump in manhole 4\n")
     write_file(
       "permits.csv",
-      "id,type,crews,shifts\nLT-1,Lockout/Tagout,M&E,day\nCS-1,\"Confined Space, Gas Test\",M&E,day\n",
+      "{permit_headings}LT-1,Lockout/Tagout,M&E,day\nCS-1,\"Confined Space, Gas Test\",M&E,day\n",
     )
     stdout = """
       FAIL  T1 (crew M&E, shift day)
@@ -420,13 +420,12 @@ test "a type may have a slash, and a description or a permit any mark of a list"
 
 // Runs the command on these rows of the hazard table and the tasks, and this file of permits.
 fn check_day(rules: Str, tasks: Str, permits: Str, options: Str = "") -> CommandResult {
-  write_file("hazards.csv", "phrase,requires\n{rules}")
+  write_file("hazards.csv", "{hazard_headings}{rules}")
   write_file("tasks.csv", "{task_headings}{tasks}")
   write_file("permits.csv", permits)
   run_command("{options} {all_files}".trim())
 }
 
-const permit_headings = "id,type,crews,shifts\n"
 const welding_task = "T1,Steel,day,Welding rails\n"
 
 test "a permit covers a task under any of its type's names" with scenarios {
@@ -679,11 +678,7 @@ test "a row can't vanish between two stray quotes" with scenarios {
       "phrase,note,requires\nscaffold,\"over 2 m,Work at Height\ngrinding,discs of 9\",Hot Work\n",
       2,
     ),
-    (
-      "permits.csv",
-      "id,type,crews,shifts\nP1,Hot,\"Delta;,night\nP2,Gas,Bravo; Alpha 6\",day\n",
-      2,
-    ),
+    ("permits.csv", "{permit_headings}P1,Hot,\"Delta;,night\nP2,Gas,Bravo; Alpha 6\",day\n", 2),
   )
   with_site(() => {
     write_file(file, text)
@@ -696,9 +691,9 @@ test "a row can't vanish between two stray quotes" with scenarios {
 test "a description of several lines is read if it has too few commas to be rows" with scenarios {
   with_site(() => {
     description = "Fit rails, posts, caps, plates\nthen welding, grinding, painting"
-    write_file("hazards.csv", "phrase,requires\nwelding,Hot Work\n")
+    write_file("hazards.csv", "{hazard_headings}welding,Hot Work\n")
     write_file("tasks.csv", "{task_headings}T1,Steel,day,\"{description}\"\n")
-    write_file("permits.csv", "id,type,crews,shifts\nHW-1,Hot Work,Steel,day\n")
+    write_file("permits.csv", "{permit_headings}HW-1,Hot Work,Steel,day\n")
     stdout = """
       PASS  T1 (crew Steel, shift day)
             task:    Fit rails, posts, caps, plates then welding, grinding, painting
@@ -873,7 +868,7 @@ fn ModelPermit.covers(self, known: [Text], task: ModelTask) -> Bool {
 }
 
 fn write_day(rules: [ModelRule], tasks: [ModelTask], issued: [ModelPermit]) {
-  var hazard_rows = "phrase,requires\n"
+  var hazard_rows: Text = hazard_headings
   for rule in rules {
     listings = rule.listings()
     phrases = listings.map(listing => listing.text).join("; ")
@@ -891,7 +886,7 @@ fn write_day(rules: [ModelRule], tasks: [ModelTask], issued: [ModelPermit]) {
 
   write_file("tasks.csv", task_rows)
 
-  var permit_rows = "id,type,crews,shifts\n"
+  var permit_rows: Text = permit_headings
   for permit in issued {
     crews = "{permit.crew.name};{permit.other_crew.name}"
     shifts = "{permit.shift.name};{permit.other_shift.name}"

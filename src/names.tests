@@ -1,4 +1,4 @@
-import ./helpers { name }
+import ./helpers { greek_words, name }
 
 test "case, spacing and the way an accent was typed don't change a name" {
   expect name(" Steel \u{a0} FIXERS\t").key == name("steel fixers").key
@@ -15,18 +15,9 @@ test "anything else does" {
 
 test "every Greek letter is the same as its capital, with or without its accents" {
   var unmatched = List<Text>()
-  for code in 0x370..=0x1fff {
-    c = Char.of(u32(code)) else continue
-    if not unicode.is_lower(c) or unicode.script(c) is not :greek { continue }
-
-    typed = "λ{c}λ"
-    var capitals = ""
-    for piece in unicode.nfd(unicode.upper(typed)).chars {
-      if unicode.is_letter(piece) { capitals.push_char(piece) }
-    }
-
-    for other in [capitals, unicode.upper(typed), unicode.nfd(typed)] {
-      if name("É {other}-1").key != name("é {typed}-1").key { unmatched.push(other) }
+  for (small, capitals) in greek_words() {
+    for other in [capitals, unicode.upper(small), unicode.nfd(small)] {
+      if name("É {other}-1").key != name("é {small}-1").key { unmatched.push(other) }
     }
   }
 

@@ -1,18 +1,9 @@
-import ./cross_check { Task }
-import ./helpers { hazard, marked, name, permit }
-import ./permits { Permit, Register }
-
-fn assessed(id: Str, description: Str, found: [Hazard], issued: [Permit]) -> Assessment {
-  var register = Register.new(none)
-  for entry in issued { register.add(entry) }
-  task = Task { id: name(id), crew: name("Alpha"), shift: name("day"), description }
-  cross_check.assess(task, found, register)
-}
+import ./helpers { assessed, hazard, marked, permit }
 
 test "a task shows its phrases, its permits and all that's missing" {
   found = [hazard("weld", ["Gas", "Hot"]), hazard("tank", ["Entry", "GAS"])]
   issued = ["P1", "P2", "p1"].map(id => permit(id, "hot", ["Alpha"], ["day"]))
-  expect render([assessed("T1", "Weld tank", found, issued), assessed("T2", "Sweep", [], issued)])
+  expect render([assessed(found, issued, "T1", "Weld tank"), assessed([], issued, "T2", "Sweep")])
     == """
       FAIL  T1 (crew Alpha, shift day)
             task:    Weld tank
@@ -38,12 +29,12 @@ test "three permits that aren't in force are shown at most, and the rest are cou
     (1003, "P0 (Closed), P1 (Closed), P2 (Closed) and 1,000 more"),
   )
   issued = List.filled_by(count, at => marked("Closed", permit("P{at}", "Hot", ["Alpha"], ["day"])))
-  expect permit_lines(assessed("T1", "Weld", [hazard("weld", ["Hot"])], issued))
+  expect permit_lines(assessed([hazard("weld", ["Hot"])], issued))
     == ["      MISSING: Hot, for \"weld\"", "               not in force: {listed}"]
 }
 
 test "text from a file can't add a line or move the cursor" {
-  expect render([assessed("T\u{1b}[2J", "Sweep\r\nPASS  T9\u{202e}", [], [])]) == """
+  expect render([assessed([], [], "T\u{1b}[2J", "Sweep\r\nPASS  T9\u{202e}")]) == """
     PASS  T\u{fffd}[2J (crew Alpha, shift day)
           task:    Sweep PASS T9\u{fffd}
           phrases: none
