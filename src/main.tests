@@ -4,65 +4,79 @@ import ./helpers { hazard_headings, permit_headings, task_headings }
 
 const all_files = "hazards.csv tasks.csv permits.csv"
 
-fn with_site(scene: fn()) {
+const welding_task = "T1,Steel,day,Welding rails\n"
+
+// The files and options of one morning's check. A test gives just those that it's about. Otherwise
+// there's one task, which needs a Hot Work permit, and no permit.
+data Day {
+  hazards: Text = "{hazard_headings}welding,Hot Work\nmanhole,Confined Space; Gas Test\n",
+  tasks: Text = "{task_headings}{welding_task}",
+  permits: Text = permit_headings,
+  options: Text = "",
+}
+
+// Runs the command on a machine of its own.
+fn Day.check(self) -> CommandResult {
+  var outcome = CommandResult {}
+  @play(() => { outcome = run_command("{@options} {all_files}".trim()) })
+  outcome
+}
+
+// Runs `scene` on a machine that has the day's files, for a test that starts the command itself.
+fn Day.play(self, scene: fn()) {
   scenarios.run(
     main,
     autostart: false,
-    files: [
-      ("hazards.csv", "{hazard_headings}hot work,Hot\nconfined space,Entry;Gas\n"),
-      ("tasks.csv", "{task_headings}T1,Alpha,day,HOT WORK on the stairs\n"),
-      ("permits.csv", "{permit_headings}P1,Hot,Alpha;Bravo,day\n"),
-    ],
+    files: [("hazards.csv", @hazards), ("tasks.csv", @tasks), ("permits.csv", @permits)],
     scene,
   )
 }
 
+fn passing_day() -> Day {
+  Day {
+    hazards: "{hazard_headings}hot work,Hot\nconfined space,Entry;Gas\n",
+    tasks: "{task_headings}T1,Alpha,day,HOT WORK on the stairs\n",
+    permits: "{permit_headings}P1,Hot,Alpha;Bravo,day\n",
+  }
+}
+
 test "the command succeeds when every task has its permits" with scenarios {
-  with_site(() => {
-    stdout = """
-      PASS  T1 (crew Alpha, shift day)
-            task:    HOT WORK on the stairs
-            phrases: "hot work"
-            covered: Hot, by P1
+  stdout = """
+    PASS  T1 (crew Alpha, shift day)
+          task:    HOT WORK on the stairs
+          phrases: "hot work"
+          covered: Hot, by P1
 
-      1 task: 1 passed, 0 failed
+    1 task: 1 passed, 0 failed
 
-      """
-    expect run_command(all_files) == CommandResult { stdout }
-  })
+    """
+  expect passing_day().check() == CommandResult { stdout }
 }
 
 test "it fails when any task lacks one, and still reports the rest" with scenarios {
-  with_site(() => {
-    write_file(
-      "tasks.csv",
-      "{task_headings}T1,Bravo,night,Confined-space hot work\nT1,Bravo,day,Sweep",
-    )
-    stdout = """
-      FAIL  T1 (crew Bravo, shift night)
-            task:    Confined-space hot work
-            phrases: "hot work", "confined space"
-            MISSING: Hot, for "hot work"
-            MISSING: Entry, for "confined space"
-            MISSING: Gas, for "confined space"
+  tasks = "{task_headings}T1,Bravo,night,Confined-space hot work\nT1,Bravo,day,Sweep"
+  stdout = """
+    FAIL  T1 (crew Bravo, shift night)
+          task:    Confined-space hot work
+          phrases: "hot work", "confined space"
+          MISSING: Hot, for "hot work"
+          MISSING: Entry, for "confined space"
+          MISSING: Gas, for "confined space"
 
-      PASS  T1 (crew Bravo, shift day)
-            task:    Sweep
-            phrases: none
+    PASS  T1 (crew Bravo, shift day)
+          task:    Sweep
+          phrases: none
 
-      2 tasks: 1 passed, 1 failed (T1)
+    2 tasks: 1 passed, 1 failed (T1)
 
-      """
-    expect run_command(all_files) == CommandResult { exit_code: 1, stdout }
-  })
+    """
+  expect Day { ..passing_day(), tasks }.check() == CommandResult { exit_code: 1, stdout }
 }
 
 test "a withdrawn permit lets no task pass" with scenarios {
   (status, exit_code) = each(("Active", 0), ("Revoked", 1))
-  with_site(() => {
-    write_file("permits.csv", "id,type,crews,shifts,status\nP1,Hot,Alpha,day,{status}\n")
-    expect run_command(all_files).exit_code == exit_code
-  })
+  permits = "id,type,crews,shifts,status\nP1,Hot Work,Steel,day,{status}\n"
+  expect Day { permits }.check().exit_code == exit_code
 }
 
 fn refusal(message: Str) -> CommandResult {
@@ -71,197 +85,162 @@ fn refusal(message: Str) -> CommandResult {
 
 const register_headings = "id,type,crews,shifts,valid from,valid until,status\n"
 
-// Runs the command with these options, on one task that needs a Hot Work permit unless others are
-// given.
-fn check_register(
-  options: Str,
-  permits: Str,
-  tasks: Str = "T1,Steel,day,Welding stair rails\n",
-) -> CommandResult {
-  check_day("welding,Hot Work\nmanhole,Confined Space; Gas Test\n", tasks, permits, options)
-}
-
 test "only the permits that are in force on the day cover a task" with scenarios {
-  with_site(() => {
-    rows = """
-      HW-1,Hot Work,Steel,day,2027-01-04,2027-01-06,Active
-      HW-2,Hot Work,Steel,day,2027-01-04,2027-01-07,ACTIVE
-      HW-3,Hot Work,Steel,day, 2027-01-07 ,2027-01-08,issued
-      HW-4,Hot Work,Steel,day,2027-01-07,2027-01-07,Revoked
-      """
-    stdout = """
-      Permits checked for 2027-01-07
+  rows = """
+    HW-1,Hot Work,Steel,day,2027-01-04,2027-01-06,Active
+    HW-2,Hot Work,Steel,day,2027-01-04,2027-01-07,ACTIVE
+    HW-3,Hot Work,Steel,day, 2027-01-07 ,2027-01-08,issued
+    HW-4,Hot Work,Steel,day,2027-01-07,2027-01-07,Revoked
+    """
+  stdout = """
+    Permits checked for 2027-01-07
 
-      PASS  T1 (crew Steel, shift day)
-            task:    Welding stair rails
-            phrases: "welding"
-            covered: Hot Work, by HW-2, HW-3
+    PASS  T1 (crew Steel, shift day)
+          task:    Welding rails
+          phrases: "welding"
+          covered: Hot Work, by HW-2, HW-3
 
-      1 task: 1 passed, 0 failed
+    1 task: 1 passed, 0 failed
 
-      """
-    expect check_register("--date 2027-01-07", "{register_headings}{rows}")
-      == CommandResult { stdout }
-  })
+    """
+  expect Day { permits: "{register_headings}{rows}", options: "--date 2027-01-07" }.check()
+    == CommandResult { stdout }
 }
 
 test "a missing type lists the nearest permits that aren't in force, and why" with scenarios {
-  with_site(() => {
-    rows = """
-      HW-1,Hot Work,Steel,day,2026-11-02,2026-11-06,Closed
-      HW-2,Hot Work,Steel,day,2027-01-03,2027-01-05,Issued
-      HW-3,Hot Work,Steel,day,2026-12-21,2026-12-23,Active
-      HW-4,Hot Work,Steel,day,2026-12-28,2026-12-30,Active
-      HW-5,Hot Work,Steel,day,2026-12-31,2027-01-04,Suspended
-      HW-6,Hot Work,Steel,night,2027-01-01,2027-01-01,Revoked
-      HW-4,Hot Work,Steel,day,2027-01-10,2027-01-12,Active
-      """
-    stdout = """
-      Permits checked for 2027-01-01
+  rows = """
+    HW-1,Hot Work,Steel,day,2026-11-02,2026-11-06,Closed
+    HW-2,Hot Work,Steel,day,2027-01-03,2027-01-05,Issued
+    HW-3,Hot Work,Steel,day,2026-12-21,2026-12-23,Active
+    HW-4,Hot Work,Steel,day,2026-12-28,2026-12-30,Active
+    HW-5,Hot Work,Steel,day,2026-12-31,2027-01-04,Suspended
+    HW-6,Hot Work,Steel,night,2027-01-01,2027-01-01,Revoked
+    HW-4,Hot Work,Steel,day,2027-01-10,2027-01-12,Active
+    """
+  stdout = """
+    Permits checked for 2027-01-01
 
-      FAIL  T1 (crew Steel, shift day)
-            task:    Welding stair rails
-            phrases: "welding"
-            MISSING: Hot Work, for "welding"
-                     not in force: HW-5 (Suspended), HW-2 (starts 2027-01-03), HW-4 (ended 2026-12-30) and 2 more
+    FAIL  T1 (crew Steel, shift day)
+          task:    Welding rails
+          phrases: "welding"
+          MISSING: Hot Work, for "welding"
+                   not in force: HW-5 (Suspended), HW-2 (starts 2027-01-03), HW-4 (ended 2026-12-30) and 2 more
 
-      1 task: 0 passed, 1 failed (T1)
+    1 task: 0 passed, 1 failed (T1)
 
-      """
-    expect check_register("--date 2027-01-01", "{register_headings}{rows}")
-      == CommandResult { exit_code: 1, stdout }
-  })
+    """
+  expect Day { permits: "{register_headings}{rows}", options: "--date 2027-01-01" }.check()
+    == CommandResult { exit_code: 1, stdout }
 }
 
 test "a withdrawn permit shows its first withdrawing status, even another crew's" with scenarios {
-  with_site(() => {
-    permits = """
-      id,type,crews,shifts,Status
-      CS-1,Confined Space,Drainage,night,active
-      HW-1,Hot Work,Drainage,night,issued
-      cs-1,Confined Space,Steel,day,On hold
-      CS-1,Confined Space,Drainage,night,Cancelled
-      """
-    stdout = """
-      FAIL  T1 (crew Drainage, shift night)
-            task:    Welding in manhole 4
-            phrases: "welding", "manhole"
-            covered: Hot Work, by HW-1
-            MISSING: Confined Space, for "manhole"
-                     not in force: CS-1 (On hold)
-            MISSING: Gas Test, for "manhole"
+  permits = """
+    id,type,crews,shifts,Status
+    CS-1,Confined Space,Drainage,night,active
+    HW-1,Hot Work,Drainage,night,issued
+    cs-1,Confined Space,Steel,day,On hold
+    CS-1,Confined Space,Drainage,night,Cancelled
+    """
+  tasks = "{task_headings}T1,Drainage,night,Welding in manhole 4\n"
+  stdout = """
+    FAIL  T1 (crew Drainage, shift night)
+          task:    Welding in manhole 4
+          phrases: "welding", "manhole"
+          covered: Hot Work, by HW-1
+          MISSING: Confined Space, for "manhole"
+                   not in force: CS-1 (On hold)
+          MISSING: Gas Test, for "manhole"
 
-      1 task: 0 passed, 1 failed (T1)
+    1 task: 0 passed, 1 failed (T1)
 
-      """
-    expect check_register("", permits, "T1,Drainage,night,Welding in manhole 4\n")
-      == CommandResult { exit_code: 1, stdout }
-  })
+    """
+  expect Day { tasks, permits }.check() == CommandResult { exit_code: 1, stdout }
 }
 
 test "an extension covers only the crews of its own row" with scenarios {
-  with_site(() => {
-    permits = """
-      id,type,crews,shifts,Valid From,Valid Until
-      HW-1,Hot Work,Steel; Drainage,day,2028-02-21,2028-02-28
-      HW-1,Hot Work,Steel,day,2028-02-29,2028-03-03
-      """
-    tasks = "T1,Steel,day,Welding stair rails\nT2,Drainage,day,Welding brackets\n"
-    stdout = """
-      Permits checked for 2028-02-29
+  permits = """
+    id,type,crews,shifts,Valid From,Valid Until
+    HW-1,Hot Work,Steel; Drainage,day,2028-02-21,2028-02-28
+    HW-1,Hot Work,Steel,day,2028-02-29,2028-03-03
+    """
+  tasks = "{task_headings}T1,Steel,day,Welding stair rails\nT2,Drainage,day,Welding brackets\n"
+  stdout = """
+    Permits checked for 2028-02-29
 
-      PASS  T1 (crew Steel, shift day)
-            task:    Welding stair rails
-            phrases: "welding"
-            covered: Hot Work, by HW-1
+    PASS  T1 (crew Steel, shift day)
+          task:    Welding stair rails
+          phrases: "welding"
+          covered: Hot Work, by HW-1
 
-      FAIL  T2 (crew Drainage, shift day)
-            task:    Welding brackets
-            phrases: "welding"
-            MISSING: Hot Work, for "welding"
-                     not in force: HW-1 (ended 2028-02-28)
+    FAIL  T2 (crew Drainage, shift day)
+          task:    Welding brackets
+          phrases: "welding"
+          MISSING: Hot Work, for "welding"
+                   not in force: HW-1 (ended 2028-02-28)
 
-      2 tasks: 1 passed, 1 failed (T2)
+    2 tasks: 1 passed, 1 failed (T2)
 
-      """
-    expect check_register("--date 2028-02-29", permits, tasks)
-      == CommandResult { exit_code: 1, stdout }
-  })
+    """
+  expect Day { tasks, permits, options: "--date 2028-02-29" }.check()
+    == CommandResult { exit_code: 1, stdout }
 }
 
 test "the permits' dates and --date go together" with scenarios {
-  with_site(() => {
-    row = "HW-1,Hot Work,Steel,day,2027-01-04,2027-01-08"
-    expect check_register("", "{register_headings}{row},Active\n") == refusal(
-      "permits.csv: the permits have dates, so give --date with the day to check them for"
-    )
-    expect check_register("--date 2027-01-07", "id,type,crews,shifts,valid from,expiry\n{row}\n")
-      == refusal("permits.csv: there's no \"valid until\" column, which --date needs")
-    expect check_register("", "id,type,crews,shifts,state,expiry,valid from\n") == refusal(
-      "permits.csv: the permits have dates, so give --date with the day to check them for"
-    )
-    expect check_register("--date 2027-01-07", "id,type,crews,shifts,state,valid from\n")
-      == refusal("permits.csv: there's no \"valid until\" column, which --date needs")
-    expect check_register("--date 2027-01-07", permit_headings) == refusal(
-      "permits.csv: there's no \"valid from\" or \"valid until\" column, which --date needs"
-    )
-  })
+  row = "HW-1,Hot Work,Steel,day,2027-01-04,2027-01-08"
+  needs_day = "the permits have dates, so give --date with the day to check them for"
+  needs_until = "there's no \"valid until\" column, which --date needs"
+  needs_both = "there's no \"valid from\" or \"valid until\" column, which --date needs"
+  (options, permits, message) = each(
+    ("", "{register_headings}{row},Active\n", needs_day),
+    ("", "id,type,crews,shifts,state,expiry,valid from\n", needs_day),
+    ("--date 2027-01-07", "id,type,crews,shifts,valid from,expiry\n{row}\n", needs_until),
+    ("--date 2027-01-07", "id,type,crews,shifts,state,valid from\n", needs_until),
+    ("--date 2027-01-07", permit_headings, needs_both),
+  )
+  expect Day { permits, options }.check() == refusal("permits.csv: {message}")
 }
 
 test "a revoked permit can't count because its column isn't headed status" with scenarios {
   heading = each("permit status", "Status:", "STATE")
-  with_site(() => {
-    permits = "id,type,crews,shifts,{heading}\nHW-1,Hot Work,Steel,day,Revoked\n"
-    advice = "head it \"status\", or if it holds something else, reword it"
-    expect check_register("", permits)
-      == refusal("permits.csv: \"{heading}\" looks like the status column; {advice}")
-  })
+  permits = "id,type,crews,shifts,{heading}\nHW-1,Hot Work,Steel,day,Revoked\n"
+  advice = "head it \"status\", or if it holds something else, reword it"
+  expect Day { permits }.check()
+    == refusal("permits.csv: \"{heading}\" looks like the status column; {advice}")
 }
 
 test "an expired permit can't count because its dates have other headings" with scenarios {
   heading = each("expiry", "valid_until", "Valid To")
-  with_site(() => {
-    permits = "id,type,crews,shifts,status,{heading}\nHW-1,Hot Work,Steel,day,Active,2026-12-31\n"
-    advice = "head the dates \"valid from\" and \"valid until\" and give --date, "
-      + "or if it holds something else, reword it"
-    expect check_register("", permits)
-      == refusal("permits.csv: \"{heading}\" looks like a date column; {advice}")
-  })
+  permits = "id,type,crews,shifts,status,{heading}\nHW-1,Hot Work,Steel,day,Active,2026-12-31\n"
+  advice = "head the dates \"valid from\" and \"valid until\" and give --date, "
+    + "or if it holds something else, reword it"
+  expect Day { permits }.check()
+    == refusal("permits.csv: \"{heading}\" looks like a date column; {advice}")
 }
 
 test "extra columns are ignored beside the real status and dates, and in tasks" with scenarios {
-  with_site(() => {
-    write_file("hazards.csv", "{hazard_headings}welding,Hot Work\n")
-    write_file(
-      "tasks.csv",
-      "id,crew,shift,description,job status\nT1,Steel,day,Welding (rails*)?,planned\n",
-    )
-    permits = """
-      id,type,crews,shifts,status,status changed by,method statement,valid from,valid until,expiry reminder
-      HW-1,Hot Work,Steel,day,Active,office,MS-4,2027-01-04,2027-01-08,sent
-      """
-    write_file("permits.csv", permits)
-    stdout = """
-      Permits checked for 2027-01-07
+  tasks = "id,crew,shift,description,job status\nT1,Steel,day,Welding (rails*)?,planned\n"
+  permits = """
+    id,type,crews,shifts,status,status changed by,method statement,valid from,valid until,expiry reminder
+    HW-1,Hot Work,Steel,day,Active,office,MS-4,2027-01-04,2027-01-08,sent
+    """
+  stdout = """
+    Permits checked for 2027-01-07
 
-      PASS  T1 (crew Steel, shift day)
-            task:    Welding (rails*)?
-            phrases: "welding"
-            covered: Hot Work, by HW-1
+    PASS  T1 (crew Steel, shift day)
+          task:    Welding (rails*)?
+          phrases: "welding"
+          covered: Hot Work, by HW-1
 
-      1 task: 1 passed, 0 failed
+    1 task: 1 passed, 0 failed
 
-      """
-    expect run_command("--date 2027-01-07 {all_files}") == CommandResult { stdout }
-  })
+    """
+  expect Day { tasks, permits, options: "--date 2027-01-07" }.check() == CommandResult { stdout }
 }
 
 test "a --date that isn't a real day is quoted" with scenarios {
   typed = each("07/01/2027", "2027-1-7", "2027-02-29", "2027-01-07T06:00", "today", "")
-  with_site(() => {
-    expect check_register("--date={typed}", register_headings)
-      == refusal("--date: \"{typed}\" isn't a real day written as YYYY-MM-DD")
-  })
+  expect Day { permits: register_headings, options: "--date={typed}" }.check()
+    == refusal("--date: \"{typed}\" isn't a real day written as YYYY-MM-DD")
 }
 
 test "a row that isn't in force is checked like any other" with scenarios {
@@ -279,15 +258,13 @@ test "a row that isn't in force is checked like any other" with scenarios {
       "permit HW-1 is already listed as Hot Work, and a permit has only one type",
     ),
   )
-  with_site(() => {
-    rows = "HW-1,Hot Work,Steel,day,2027-01-04,2027-01-08,Active\n{row}\n"
-    expect check_register("--date 2027-01-07", "{register_headings}{rows}")
-      == refusal("permits.csv, line 3: {message}")
-  })
+  rows = "HW-1,Hot Work,Steel,day,2027-01-04,2027-01-08,Active\n{row}\n"
+  expect Day { permits: "{register_headings}{rows}", options: "--date 2027-01-07" }.check()
+    == refusal("permits.csv, line 3: {message}")
 }
 
 test "a bad file is named, and no report is printed" with scenarios {
-  with_site(() => {
+  passing_day().play(() => {
     expect run_command("hazards.csv tasks.csv x.csv") == refusal("x.csv: no such file or folder")
     expect run_command("hazards.csv permits.csv tasks.csv")
       == refusal("permits.csv: there's no \"crew\" column")
@@ -303,52 +280,43 @@ test "a bad file is named, and no report is printed" with scenarios {
 }
 
 test "each problem in a row is explained, with its file and line" with scenarios {
-  (file, text, message) = each(
-    ("hazards.csv", hazard_headings, ": there are no hazard phrases, so every task would pass"),
-    ("hazards.csv", "{hazard_headings}--,Hot\n", ", line 2: the phrase \"--\" has no words"),
+  (day, message) = each(
     (
-      "hazards.csv",
-      "{hazard_headings}\"cut, weld\",Hot\n",
-      ", line 2: \"cut, weld\" looks like a list; put ; between phrases, or a space between words",
+      Day { hazards: hazard_headings },
+      "hazards.csv: there are no hazard phrases, so every task would pass",
     ),
-    ("tasks.csv", "{task_headings}\nT1,,day,Weld\n", ", line 3: \"crew\" is blank"),
     (
-      "tasks.csv",
-      "{task_headings}T1,A;B,day,Weld\n",
-      ", line 2: \"crew\" takes one name, not a list",
+      Day { hazards: "{hazard_headings}--,Hot\n" },
+      "hazards.csv, line 2: the phrase \"--\" has no words",
     ),
-    ("tasks.csv", "{task_headings}T1,A,day,\"Weld\n", ", line 2: a quote isn't closed"),
+    (
+      Day { hazards: "{hazard_headings}\"cut, weld\",Hot\n" },
+      "hazards.csv, line 2: \"cut, weld\" looks like a list; "
+        + "put ; between phrases, or a space between words",
+    ),
+    (Day { tasks: "{task_headings}\nT1,,day,Weld\n" }, "tasks.csv, line 3: \"crew\" is blank"),
+    (
+      Day { tasks: "{task_headings}T1,A;B,day,Weld\n" },
+      "tasks.csv, line 2: \"crew\" takes one name, not a list",
+    ),
+    (Day { tasks: "{task_headings}T1,A,day,\"Weld\n" }, "tasks.csv, line 2: a quote isn't closed"),
   )
-  with_site(() => {
-    write_file(file, text)
-    expect run_command(all_files) == refusal("{file}{message}")
-  })
+  expect day.check() == refusal(message)
 }
 
 // A spreadsheet adds a blank heading over a cell that a comma split off, or beside a merged one.
 test "text with no heading is refused, and isn't left out of the check" with scenarios {
-  (file, text, stray) = each(
-    (
-      "tasks.csv",
-      "id,crew,shift,description,\nT1,Delta,day,Sweep, then hot work\n",
-      "then hot work",
-    ),
-    ("hazards.csv", "phrase,requires,,notes\nhot work,Hot,Fire Watch,\n", "Fire Watch"),
-  )
-  with_site(() => {
-    write_file(file, text)
-    expect run_command(all_files)
-      == refusal("{file}, line 2: \"{stray}\" has no heading, so it wouldn't be checked")
-  })
+  reason = "has no heading, so it wouldn't be checked"
+  expect Day { tasks: "id,crew,shift,description,\nT1,Delta,day,Sweep, then hot work\n" }.check()
+    == refusal("tasks.csv, line 2: \"then hot work\" {reason}")
+  expect Day { hazards: "phrase,requires,,notes\nhot work,Hot,Fire Watch,\n" }.check()
+    == refusal("hazards.csv, line 2: \"Fire Watch\" {reason}")
 }
 
 test "a second list in the same file isn't read by the first one's headings" with scenarios {
-  with_site(() => {
-    second_list = "\u{feff}id,description,crew,shift\nT2,Hot work,Delta,night\n"
-    write_file("tasks.csv", "{task_headings}T1,Alpha,day,Sweep\n{second_list}")
-    expect run_command(all_files)
-      == refusal("tasks.csv, line 3: the headings are repeated here, but a file has only one list")
-  })
+  second_list = "\u{feff}id,description,crew,shift\nT2,Hot work,Delta,night\n"
+  expect Day { tasks: "{task_headings}T1,Alpha,day,Sweep\n{second_list}" }.check()
+    == refusal("tasks.csv, line 3: the headings are repeated here, but a file has only one list")
 }
 
 fn list_refusal(line: Int, phrase: Str) -> CommandResult {
@@ -361,21 +329,15 @@ test "two phrases with a sign between them aren't taken for one" with scenarios 
     ("welding/grinding,Hot Work\n", 2, "welding/grinding"),
     ("scaffold,Work at Height\nhot work; cutting & welding,Hot Work\n", 3, "cutting & welding"),
   )
-  with_site(() => {
-    write_file("hazards.csv", "{hazard_headings}{rows}")
-    write_file("tasks.csv", "{task_headings}T1,Steel,day,Welding stair rails\n")
-    expect run_command(all_files) == list_refusal(line, typed)
-  })
+  expect Day { hazards: "{hazard_headings}{rows}" }.check() == list_refusal(line, typed)
 }
 
 test "a phrase that's written as a pattern can't let a task pass" with scenarios {
   typed = each("weld*", "scaffold(s)", "cutting = brazing", "weld*/cut*", "*")
-  with_site(() => {
-    rules = "scaffold,Work at Height\nhot work; {typed},Hot Work\n"
-    advice = "list each form, with ; between them"
-    expect check_day(rules, welding_task, permit_headings)
-      == refusal("hazards.csv, line 3: \"{typed}\" looks like a pattern; {advice}")
-  })
+  hazards = "{hazard_headings}scaffold,Work at Height\nhot work; {typed},Hot Work\n"
+  advice = "list each form, with ; between them"
+  expect Day { hazards }.check()
+    == refusal("hazards.csv, line 3: \"{typed}\" looks like a pattern; {advice}")
 }
 
 test "one permit can't count as two types that are written as one" with scenarios {
@@ -383,166 +345,140 @@ test "one permit can't count as two types that are written as one" with scenario
     ("Confined Space, Gas Test", "Confined Space, Gas Test"),
     ("Confined Space\nGas Test", "Confined Space\\x0aGas Test"),
   )
-  with_site(() => {
-    write_file("hazards.csv", "{hazard_headings}manhole,\"{typed}\"\n")
-    write_file("tasks.csv", "{task_headings}T1,Drainage,day,Clear manhole 4\n")
-    write_file("permits.csv", "{permit_headings}CS-1,\"{typed}\",Drainage,day\n")
-    expect run_command(all_files)
-      == refusal("hazards.csv, line 2: \"{shown}\" looks like a list; put ; between types")
-  })
+  hazards = "{hazard_headings}manhole,\"{typed}\"\n"
+  tasks = "{task_headings}T1,Drainage,day,Clear manhole 4\n"
+  permits = "{permit_headings}CS-1,\"{typed}\",Drainage,day\n"
+  expect Day { hazards, tasks, permits }.check()
+    == refusal("hazards.csv, line 2: \"{shown}\" looks like a list; put ; between types")
 }
 
 test "a type may have a slash, and a description or a permit any mark of a list" with scenarios {
-  with_site(() => {
-    write_file(
-      "hazards.csv",
-      "{hazard_headings}lock-out tag-out,Lockout/Tagout\nmanhole,\"Confined Space;\nGas Test\"\n",
-    )
-    write_file("tasks.csv", "{task_headings}T1,M&E,day,Lock-out/tag-out of the pump in manhole 4\n")
-    write_file(
-      "permits.csv",
-      "{permit_headings}LT-1,Lockout/Tagout,M&E,day\nCS-1,\"Confined Space, Gas Test\",M&E,day\n",
-    )
-    stdout = """
-      FAIL  T1 (crew M&E, shift day)
-            task:    Lock-out/tag-out of the pump in manhole 4
-            phrases: "lock-out tag-out", "manhole"
-            covered: Lockout/Tagout, by LT-1
-            MISSING: Confined Space, for "manhole"
-            MISSING: Gas Test, for "manhole"
+  hazards =
+    "{hazard_headings}lock-out tag-out,Lockout/Tagout\nmanhole,\"Confined Space;\nGas Test\"\n"
+  tasks = "{task_headings}T1,M&E,day,Lock-out/tag-out of the pump in manhole 4\n"
+  permits =
+    "{permit_headings}LT-1,Lockout/Tagout,M&E,day\nCS-1,\"Confined Space, Gas Test\",M&E,day\n"
+  stdout = """
+    FAIL  T1 (crew M&E, shift day)
+          task:    Lock-out/tag-out of the pump in manhole 4
+          phrases: "lock-out tag-out", "manhole"
+          covered: Lockout/Tagout, by LT-1
+          MISSING: Confined Space, for "manhole"
+          MISSING: Gas Test, for "manhole"
 
-      1 task: 0 passed, 1 failed (T1)
+    1 task: 0 passed, 1 failed (T1)
 
-      """
-    expect run_command(all_files) == CommandResult { exit_code: 1, stdout }
-  })
+    """
+  expect Day { hazards, tasks, permits }.check() == CommandResult { exit_code: 1, stdout }
 }
-
-// Runs the command on these rows of the hazard table and the tasks, and this file of permits.
-fn check_day(rules: Str, tasks: Str, permits: Str, options: Str = "") -> CommandResult {
-  write_file("hazards.csv", "{hazard_headings}{rules}")
-  write_file("tasks.csv", "{task_headings}{tasks}")
-  write_file("permits.csv", permits)
-  run_command("{options} {all_files}".trim())
-}
-
-const welding_task = "T1,Steel,day,Welding rails\n"
 
 test "a permit covers a task under any of its type's names" with scenarios {
-  with_site(() => {
-    tasks = "{welding_task}T2,Drainage,day,Welding a pipe\n"
-    permits = """
-      id,type,crews,shifts
-      P1,hw,Steel,day
-      P2,Hot  Works,Drainage,day
-      P3,Hot Work,Steel,day
-      P4,HOT WORKS,Steel,day
-      """
-    stdout = """
-      PASS  T1 (crew Steel, shift day)
-            task:    Welding rails
-            phrases: "welding"
-            covered: Hot Work, by P1, P3, P4
+  hazards = "{hazard_headings}welding,Hot Work = HW = Hot Works\n"
+  tasks = "{task_headings}{welding_task}T2,Drainage,day,Welding a pipe\n"
+  permits = """
+    id,type,crews,shifts
+    P1,hw,Steel,day
+    P2,Hot  Works,Drainage,day
+    P3,Hot Work,Steel,day
+    P4,HOT WORKS,Steel,day
+    """
+  stdout = """
+    PASS  T1 (crew Steel, shift day)
+          task:    Welding rails
+          phrases: "welding"
+          covered: Hot Work, by P1, P3, P4
 
-      PASS  T2 (crew Drainage, shift day)
-            task:    Welding a pipe
-            phrases: "welding"
-            covered: Hot Work, by P2
+    PASS  T2 (crew Drainage, shift day)
+          task:    Welding a pipe
+          phrases: "welding"
+          covered: Hot Work, by P2
 
-      2 tasks: 2 passed, 0 failed
+    2 tasks: 2 passed, 0 failed
 
-      """
-    expect check_day("welding,Hot Work = HW = Hot Works\n", tasks, permits)
-      == CommandResult { stdout }
-  })
+    """
+  expect Day { hazards, tasks, permits }.check() == CommandResult { stdout }
 }
 
 test "other names hold for the whole table, whichever rows give them" with scenarios {
-  with_site(() => {
-    rules = "welding,Hot Work\ngrinding,hot work=HW\nbrazing,HOT WORK = Hot Works = hw\n"
-    tasks = "{welding_task}T2,Drainage,day,Welding and grinding\n"
-    permits = "{permit_headings}P1,HW,Steel,day\nP2,Hot Works,Drainage,day\n"
-    stdout = """
-      PASS  T1 (crew Steel, shift day)
-            task:    Welding rails
-            phrases: "welding"
-            covered: Hot Work, by P1
+  hazards =
+    "{hazard_headings}welding,Hot Work\ngrinding,hot work=HW\nbrazing,HOT WORK = Hot Works = hw\n"
+  tasks = "{task_headings}{welding_task}T2,Drainage,day,Welding and grinding\n"
+  permits = "{permit_headings}P1,HW,Steel,day\nP2,Hot Works,Drainage,day\n"
+  stdout = """
+    PASS  T1 (crew Steel, shift day)
+          task:    Welding rails
+          phrases: "welding"
+          covered: Hot Work, by P1
 
-      PASS  T2 (crew Drainage, shift day)
-            task:    Welding and grinding
-            phrases: "welding", "grinding"
-            covered: Hot Work, by P2
+    PASS  T2 (crew Drainage, shift day)
+          task:    Welding and grinding
+          phrases: "welding", "grinding"
+          covered: Hot Work, by P2
 
-      2 tasks: 2 passed, 0 failed
+    2 tasks: 2 passed, 0 failed
 
-      """
-    expect check_day(rules, tasks, permits) == CommandResult { stdout }
-  })
+    """
+  expect Day { hazards, tasks, permits }.check() == CommandResult { stdout }
 }
 
 test "a permit under another name still needs the task's crew and shift" with scenarios {
-  with_site(() => {
-    rules = "manhole,Confined Space = CS; Gas Test = GT\n"
-    permits = """
-      id,type,crews,shifts
-      P1,CS,Drainage,night
-      P2,GT,Drainage,day
-      P3,GT,Steel,night
-      P4,Gas Test = GT,Drainage,night
-      """
-    stdout = """
-      FAIL  T1 (crew Drainage, shift night)
-            task:    Clear manhole 4
-            phrases: "manhole"
-            covered: Confined Space, by P1
-            MISSING: Gas Test, for "manhole"
+  hazards = "{hazard_headings}manhole,Confined Space = CS; Gas Test = GT\n"
+  tasks = "{task_headings}T1,Drainage,night,Clear manhole 4\n"
+  permits = """
+    id,type,crews,shifts
+    P1,CS,Drainage,night
+    P2,GT,Drainage,day
+    P3,GT,Steel,night
+    P4,Gas Test = GT,Drainage,night
+    """
+  stdout = """
+    FAIL  T1 (crew Drainage, shift night)
+          task:    Clear manhole 4
+          phrases: "manhole"
+          covered: Confined Space, by P1
+          MISSING: Gas Test, for "manhole"
 
-      1 task: 0 passed, 1 failed (T1)
+    1 task: 0 passed, 1 failed (T1)
 
-      """
-    expect check_day(rules, "T1,Drainage,night,Clear manhole 4\n", permits)
-      == CommandResult { exit_code: 1, stdout }
-  })
+    """
+  expect Day { hazards, tasks, permits }.check() == CommandResult { exit_code: 1, stdout }
 }
 
 test "permits that aren't in force are listed together, whatever their type's name" with scenarios {
-  with_site(() => {
-    rules = "welding,Hot Work = HW = Hot Works\n"
-    permits = """
-      id,type,crews,shifts,status,valid from,valid until
-      P1,Hot Work,Steel,day,Active,2027-01-01,2027-01-04
-      P2,HW,Steel,day,Active,2027-01-08,2027-01-09
-      P3,Hot Work,Steel,day,Active,2027-01-05,2027-01-06
-      P4,Hot Works,Steel,day,Suspended,2027-01-07,2027-01-07
-      """
-    stdout = """
-      Permits checked for 2027-01-07
+  hazards = "{hazard_headings}welding,Hot Work = HW = Hot Works\n"
+  permits = """
+    id,type,crews,shifts,status,valid from,valid until
+    P1,Hot Work,Steel,day,Active,2027-01-01,2027-01-04
+    P2,HW,Steel,day,Active,2027-01-08,2027-01-09
+    P3,Hot Work,Steel,day,Active,2027-01-05,2027-01-06
+    P4,Hot Works,Steel,day,Suspended,2027-01-07,2027-01-07
+    """
+  stdout = """
+    Permits checked for 2027-01-07
 
-      FAIL  T1 (crew Steel, shift day)
-            task:    Welding rails
-            phrases: "welding"
-            MISSING: Hot Work, for "welding"
-                     not in force: P4 (Suspended), P2 (starts 2027-01-08), P3 (ended 2027-01-06) and 1 more
+    FAIL  T1 (crew Steel, shift day)
+          task:    Welding rails
+          phrases: "welding"
+          MISSING: Hot Work, for "welding"
+                   not in force: P4 (Suspended), P2 (starts 2027-01-08), P3 (ended 2027-01-06) and 1 more
 
-      1 task: 0 passed, 1 failed (T1)
+    1 task: 0 passed, 1 failed (T1)
 
-      """
-    expect check_day(rules, welding_task, permits, "--date 2027-01-07")
-      == CommandResult { exit_code: 1, stdout }
-  })
+    """
+  expect Day { hazards, permits, options: "--date 2027-01-07" }.check()
+    == CommandResult { exit_code: 1, stdout }
 }
 
 test "the rows of one permit have to use one name for its type" with scenarios {
-  with_site(() => {
-    permits = "{permit_headings}P1,HW,Steel,day\nP1,Hot Work,Drainage,day\n"
-    expect check_day("welding,Hot Work = HW\n", welding_task, permits) == refusal(
-      "permits.csv, line 3: permit P1 is already listed as HW, and a permit has only one type"
-    )
-  })
+  hazards = "{hazard_headings}welding,Hot Work = HW\n"
+  permits = "{permit_headings}P1,HW,Steel,day\nP1,Hot Work,Drainage,day\n"
+  expect Day { hazards, permits }.check() == refusal(
+    "permits.csv, line 3: permit P1 is already listed as HW, and a permit has only one type"
+  )
 }
 
 test "a blank or a list among a type's names is refused" with scenarios {
-  (rules, message) = each(
+  (rows, message) = each(
     (
       "welding,Hot Work = HW\nmanhole,Confined Space = ; Gas Test\n",
       "line 3: \"Confined Space =\" needs a name on each side of every =",
@@ -553,169 +489,162 @@ test "a blank or a list among a type's names is refused" with scenarios {
       "line 2: \"Hot Work = HW, Hot Works\" looks like a list; put ; between types",
     ),
   )
-  with_site(() => {
-    permits = "{permit_headings}P1,{each("Hot Work", "HW")},Steel,day\n"
-    expect check_day(rules, welding_task, permits) == refusal("hazards.csv, {message}")
-  })
+  permits = "{permit_headings}P1,{each("Hot Work", "HW")},Steel,day\n"
+  expect Day { hazards: "{hazard_headings}{rows}", permits }.check()
+    == refusal("hazards.csv, {message}")
 }
 
 test "a type with >= or <= in it is one name" with scenarios {
-  with_site(() => {
-    rules = "switchgear,Voltage >= 1 kV\nsubstation,Voltage >= 11 kV = HV\nlamps,Voltage<=50 V\n"
-    tasks = """
-      T1,Sparks,day,Switchgear and lamps in the substation
-      T2,Civils,day,Dig in the substation
-      """
-    permits = """
-      id,type,crews,shifts
-      P1,Voltage >= 1 kV,Sparks; Civils,day
-      P2,HV,Sparks,day
-      P3,1 kV,Civils,day
-      P4,11 kV,Civils,day
-      P5,voltage<=50 v,Sparks,day
-      """
-    stdout = """
-      PASS  T1 (crew Sparks, shift day)
-            task:    Switchgear and lamps in the substation
-            phrases: "switchgear", "substation", "lamps"
-            covered: Voltage >= 1 kV, by P1
-            covered: Voltage >= 11 kV, by P2
-            covered: Voltage<=50 V, by P5
+  hazards = """
+    phrase,requires
+    switchgear,Voltage >= 1 kV
+    substation,Voltage >= 11 kV = HV
+    lamps,Voltage<=50 V
+    """
+  tasks = """
+    id,crew,shift,description
+    T1,Sparks,day,Switchgear and lamps in the substation
+    T2,Civils,day,Dig in the substation
+    """
+  permits = """
+    id,type,crews,shifts
+    P1,Voltage >= 1 kV,Sparks; Civils,day
+    P2,HV,Sparks,day
+    P3,1 kV,Civils,day
+    P4,11 kV,Civils,day
+    P5,voltage<=50 v,Sparks,day
+    """
+  stdout = """
+    PASS  T1 (crew Sparks, shift day)
+          task:    Switchgear and lamps in the substation
+          phrases: "switchgear", "substation", "lamps"
+          covered: Voltage >= 1 kV, by P1
+          covered: Voltage >= 11 kV, by P2
+          covered: Voltage<=50 V, by P5
 
-      FAIL  T2 (crew Civils, shift day)
-            task:    Dig in the substation
-            phrases: "substation"
-            MISSING: Voltage >= 11 kV, for "substation"
+    FAIL  T2 (crew Civils, shift day)
+          task:    Dig in the substation
+          phrases: "substation"
+          MISSING: Voltage >= 11 kV, for "substation"
 
-      2 tasks: 1 passed, 1 failed (T2)
+    2 tasks: 1 passed, 1 failed (T2)
 
-      """
-    expect check_day(rules, tasks, permits) == CommandResult { exit_code: 1, stdout }
-  })
+    """
+  expect Day { hazards, tasks, permits }.check() == CommandResult { exit_code: 1, stdout }
 }
 
 test "one permit can't count as two types that share a name" with scenarios {
-  with_site(() => {
-    rules = "welding,Hot Work = HW\nrails,{each("Height Work = HW", "HW")}\n"
-    message = "\"HW\" is already a name of Hot Work, and one name can't stand for two types"
-    expect check_day(rules, welding_task, "{permit_headings}P1,HW,Steel,day\n")
-      == refusal("hazards.csv, line 3: {message}")
-  })
+  hazards = "{hazard_headings}welding,Hot Work = HW\nrails,{each("Height Work = HW", "HW")}\n"
+  message = "\"HW\" is already a name of Hot Work, and one name can't stand for two types"
+  expect Day { hazards, permits: "{permit_headings}P1,HW,Steel,day\n" }.check()
+    == refusal("hazards.csv, line 3: {message}")
 }
 
 test "a Greek name or id is the same in capitals, but other accents still count" with scenarios {
-  with_site(() => {
-    tasks = "{welding_task}T2,Ομάδα Α,day,Welding pipes\nT3,Équipe,day,Welding posts\n"
-    permits = """
-      id,type,crews,shifts,status
-      Άδεια-1,Θερμή Εργασία,Steel,day,Active
-      ΑΔΕΙΑ-1,ΘΕΡΜΗ ΕΡΓΑΣΙΑ,Steel,day,Revoked
-      ΑΔΕΙΑ-2,ΘΕΡΜΗ ΕΡΓΑΣΙΑ,ΟΜΑΔΑ Α; EQUIPE,day,Active
-      """
-    stdout = """
-      FAIL  T1 (crew Steel, shift day)
-            task:    Welding rails
-            phrases: "welding"
-            MISSING: Θερμή Εργασία, for "welding"
-                     not in force: Άδεια-1 (Revoked)
+  hazards = "{hazard_headings}welding,Θερμή Εργασία\n"
+  tasks = """
+    id,crew,shift,description
+    T1,Steel,day,Welding rails
+    T2,Ομάδα Α,day,Welding pipes
+    T3,Équipe,day,Welding posts
+    """
+  permits = """
+    id,type,crews,shifts,status
+    Άδεια-1,Θερμή Εργασία,Steel,day,Active
+    ΑΔΕΙΑ-1,ΘΕΡΜΗ ΕΡΓΑΣΙΑ,Steel,day,Revoked
+    ΑΔΕΙΑ-2,ΘΕΡΜΗ ΕΡΓΑΣΙΑ,ΟΜΑΔΑ Α; EQUIPE,day,Active
+    """
+  stdout = """
+    FAIL  T1 (crew Steel, shift day)
+          task:    Welding rails
+          phrases: "welding"
+          MISSING: Θερμή Εργασία, for "welding"
+                   not in force: Άδεια-1 (Revoked)
 
-      PASS  T2 (crew Ομάδα Α, shift day)
-            task:    Welding pipes
-            phrases: "welding"
-            covered: Θερμή Εργασία, by ΑΔΕΙΑ-2
+    PASS  T2 (crew Ομάδα Α, shift day)
+          task:    Welding pipes
+          phrases: "welding"
+          covered: Θερμή Εργασία, by ΑΔΕΙΑ-2
 
-      FAIL  T3 (crew Équipe, shift day)
-            task:    Welding posts
-            phrases: "welding"
-            MISSING: Θερμή Εργασία, for "welding"
+    FAIL  T3 (crew Équipe, shift day)
+          task:    Welding posts
+          phrases: "welding"
+          MISSING: Θερμή Εργασία, for "welding"
 
-      3 tasks: 1 passed, 2 failed (T1, T3)
+    3 tasks: 1 passed, 2 failed (T1, T3)
 
-      """
-    expect check_day("welding,Θερμή Εργασία\n", tasks, permits)
-      == CommandResult { exit_code: 1, stdout }
-  })
+    """
+  expect Day { hazards, tasks, permits }.check() == CommandResult { exit_code: 1, stdout }
 }
 
 test "capitals can't give a permit with a Greek id a second type" with scenarios {
-  with_site(() => {
-    permits =
-      "{permit_headings}Άδεια-1,Confined Space,Drainage,day\nΑΔΕΙΑ-1,Gas Test,Drainage,day\n"
-    reason = "is already listed as Confined Space, and a permit has only one type"
-    expect check_register("", permits, "T1,Drainage,day,Clear manhole 4\n")
-      == refusal("permits.csv, line 3: permit ΑΔΕΙΑ-1 {reason}")
-  })
+  tasks = "{task_headings}T1,Drainage,day,Clear manhole 4\n"
+  permits = "{permit_headings}Άδεια-1,Confined Space,Drainage,day\nΑΔΕΙΑ-1,Gas Test,Drainage,day\n"
+  reason = "is already listed as Confined Space, and a permit has only one type"
+  expect Day { tasks, permits }.check() == refusal("permits.csv, line 3: permit ΑΔΕΙΑ-1 {reason}")
 }
 
 test "a phrase in Javanese or Yi is found inside a sentence" with scenarios {
-  with_site(() => {
-    tasks = "T1,Steel,day,ꦭꦱ꧀ꦮꦼꦱꦶ\nT2,Steel,day,ꀀꀁꀃ\n"
-    stdout = """
-      FAIL  T1 (crew Steel, shift day)
-            task:    ꦭꦱ꧀ꦮꦼꦱꦶ
-            phrases: "ꦭꦱ꧀"
-            MISSING: Hot Work, for "ꦭꦱ꧀"
+  hazards = "{hazard_headings}ꦭꦱ꧀; ꀀꀁ,Hot Work\n"
+  tasks = "{task_headings}T1,Steel,day,ꦭꦱ꧀ꦮꦼꦱꦶ\nT2,Steel,day,ꀀꀁꀃ\n"
+  stdout = """
+    FAIL  T1 (crew Steel, shift day)
+          task:    ꦭꦱ꧀ꦮꦼꦱꦶ
+          phrases: "ꦭꦱ꧀"
+          MISSING: Hot Work, for "ꦭꦱ꧀"
 
-      FAIL  T2 (crew Steel, shift day)
-            task:    ꀀꀁꀃ
-            phrases: "ꀀꀁ"
-            MISSING: Hot Work, for "ꀀꀁ"
+    FAIL  T2 (crew Steel, shift day)
+          task:    ꀀꀁꀃ
+          phrases: "ꀀꀁ"
+          MISSING: Hot Work, for "ꀀꀁ"
 
-      2 tasks: 0 passed, 2 failed (T1, T2)
+    2 tasks: 0 passed, 2 failed (T1, T2)
 
-      """
-    expect check_day("ꦭꦱ꧀; ꀀꀁ,Hot Work\n", tasks, permit_headings)
-      == CommandResult { exit_code: 1, stdout }
-  })
+    """
+  expect Day { hazards, tasks }.check() == CommandResult { exit_code: 1, stdout }
 }
 
 test "a row can't vanish between two stray quotes" with scenarios {
-  (file, text, line) = each(
-    ("tasks.csv", "{task_headings}T1,Alpha,day,\"Sweep yard\nT2,Delta,night,Hot work 6\"\n", 2),
-    ("tasks.csv", "id,crew,shift,description,\"note\nT1,Delta,day,Hot work,pipe 6\"\n", 1),
-    (
-      "hazards.csv",
-      "phrase,note,requires\nscaffold,\"over 2 m,Work at Height\ngrinding,discs of 9\",Hot Work\n",
-      2,
-    ),
-    ("permits.csv", "{permit_headings}P1,Hot,\"Delta;,night\nP2,Gas,Bravo; Alpha 6\",day\n", 2),
+  tasks = "{task_headings}T1,Alpha,day,\"Sweep yard\nT2,Delta,night,Hot work 6\"\n"
+  tasks_in_heading = "id,crew,shift,description,\"note\nT1,Delta,day,Hot work,pipe 6\"\n"
+  hazards =
+    "phrase,note,requires\nscaffold,\"over 2 m,Work at Height\ngrinding,discs of 9\",Hot Work\n"
+  permits = "{permit_headings}P1,Hot,\"Delta;,night\nP2,Gas,Bravo; Alpha 6\",day\n"
+  (day, place) = each(
+    (Day { tasks }, "tasks.csv, line 2"),
+    (Day { tasks: tasks_in_heading }, "tasks.csv, line 1"),
+    (Day { hazards }, "hazards.csv, line 2"),
+    (Day { permits }, "permits.csv, line 2"),
   )
-  with_site(() => {
-    write_file(file, text)
-    advice = "if the cell is meant, put it on one line"
-    expect run_command(all_files)
-      == refusal("{file}, line {line}: a stray quote may have joined rows; {advice}")
-  })
+  advice = "if the cell is meant, put it on one line"
+  expect day.check() == refusal("{place}: a stray quote may have joined rows; {advice}")
 }
 
 test "a description of several lines is read if it has too few commas to be rows" with scenarios {
-  with_site(() => {
-    description = "Fit rails, posts, caps, plates\nthen welding, grinding, painting"
-    write_file("hazards.csv", "{hazard_headings}welding,Hot Work\n")
-    write_file("tasks.csv", "{task_headings}T1,Steel,day,\"{description}\"\n")
-    write_file("permits.csv", "{permit_headings}HW-1,Hot Work,Steel,day\n")
-    stdout = """
-      PASS  T1 (crew Steel, shift day)
-            task:    Fit rails, posts, caps, plates then welding, grinding, painting
-            phrases: "welding"
-            covered: Hot Work, by HW-1
+  description = "Fit rails, posts, caps, plates\nthen welding, grinding, painting"
+  tasks = "{task_headings}T1,Steel,day,\"{description}\"\n"
+  permits = "{permit_headings}HW-1,Hot Work,Steel,day\n"
+  stdout = """
+    PASS  T1 (crew Steel, shift day)
+          task:    Fit rails, posts, caps, plates then welding, grinding, painting
+          phrases: "welding"
+          covered: Hot Work, by HW-1
 
-      1 task: 1 passed, 0 failed
+    1 task: 1 passed, 0 failed
 
-      """
-    expect run_command(all_files) == CommandResult { stdout }
-  })
+    """
+  expect Day { tasks, permits }.check() == CommandResult { stdout }
 }
 
 test "the help gives each file's columns, and all three files are needed" with scenarios {
-  with_site(() => {
+  passing_day().play(() => {
     expect run_command("--help").stdout.contains("id, crew, shift, description")
     expect run_command("hazards.csv tasks.csv").exit_code == 2
   })
 }
 
 test "a report that nobody received isn't a success" with scenarios {
-  with_site(() => {
+  passing_day().play(() => {
     process = start_command(all_files)
     process.close_output()
     expect process.wait_for_exit(1m) == 3
@@ -867,7 +796,7 @@ fn ModelPermit.covers(self, known: [Text], task: ModelTask) -> Bool {
     and [@shift, @other_shift].has(task.shift)
 }
 
-fn write_day(rules: [ModelRule], tasks: [ModelTask], issued: [ModelPermit]) {
+fn day_of(rules: [ModelRule], tasks: [ModelTask], issued: [ModelPermit]) -> Day {
   var hazard_rows: Text = hazard_headings
   for rule in rules {
     listings = rule.listings()
@@ -877,14 +806,10 @@ fn write_day(rules: [ModelRule], tasks: [ModelTask], issued: [ModelPermit]) {
     hazard_rows.add("\n")
   }
 
-  write_file("hazards.csv", hazard_rows)
-
   var task_rows: Text = task_headings
   for at, task in tasks {
     task_rows.add("T{at},{task.crew.name},{task.shift.name},{task.description()}\n")
   }
-
-  write_file("tasks.csv", task_rows)
 
   var permit_rows: Text = permit_headings
   for permit in issued {
@@ -893,7 +818,7 @@ fn write_day(rules: [ModelRule], tasks: [ModelTask], issued: [ModelPermit]) {
     permit_rows.add("{permit.id()},{permit.typed()},{crews},{shifts}\n".upper_ascii())
   }
 
-  write_file("permits.csv", permit_rows)
+  Day { hazards: hazard_rows, tasks: task_rows, permits: permit_rows }
 }
 
 // Returns each phrase that the task mentions, once, with the kinds from all of its listings.
@@ -972,29 +897,23 @@ test "the whole report and the exit code match a model of the spec" (
   issued: List<ModelPermit>,
 ) with scenarios {
   drawn = other_rules + [first_rule]  // An empty table is refused.
-  with_site(() => {
-    var rules = drawn.map(rule => rule.without_aliases())
-    if model_refusal(rules) is some(refused) {
-      write_day(rules, tasks, issued)
-      expect run_command(all_files) == refused
-      rules = rules.map(rule => rule.without_slashes())
-    }
+  var rules = drawn.map(rule => rule.without_aliases())
+  if model_refusal(rules) is some(refused) {
+    expect day_of(rules, tasks, issued).check() == refused
+    rules = rules.map(rule => rule.without_slashes())
+  }
 
-    plain = issued.map(permit => ModelPermit { ..permit, alias: none })
-    write_day(rules, tasks, plain)
-    expect run_command(all_files) == model_result(rules, tasks, plain)
+  plain = issued.map(permit => ModelPermit { ..permit, alias: none })
+  expect day_of(rules, tasks, plain).check() == model_result(rules, tasks, plain)
 
-    // The same day is checked again, with its aliases.
-    rules = drawn.map(rule => rule.without_slashes())
-    if model_clash(rules) is some(refused) {
-      write_day(rules, tasks, issued)
-      expect run_command(all_files) == refused
-      rules = without_clashes(rules)
-    }
+  // The same day is checked again, with its aliases.
+  rules = drawn.map(rule => rule.without_slashes())
+  if model_clash(rules) is some(refused) {
+    expect day_of(rules, tasks, issued).check() == refused
+    rules = without_clashes(rules)
+  }
 
-    write_day(rules, tasks, issued)
-    expect run_command(all_files) == model_result(rules, tasks, issued)
-  })
+  expect day_of(rules, tasks, issued).check() == model_result(rules, tasks, issued)
 }
 
 // A model of the rules on what's in force. There are few permits and days, so that a permit often
@@ -1127,7 +1046,7 @@ fn ModelRegister.verdict(self, crew: Str, shift: Str) -> (Text, Bool) {
 }
 
 fn expect_as_modeled(register: ModelRegister) {
-  var options = "", tasks = "", stdout = "", failed = List<Str>()
+  var options = "", tasks: Text = task_headings, stdout = "", failed = List<Str>()
   if register.today is some(today) {
     options = "--date {model_days[today]}"
     stdout = "Permits checked for {model_days[today]}\n\n"
@@ -1143,26 +1062,24 @@ fn expect_as_modeled(register: ModelRegister) {
 
   stdout.add("2 tasks: {2 - failed.size} passed, {failed.size} failed")
   stdout.add(if failed.is_empty() { "\n" } else { " ({failed.join(", ")})\n" })
-  rules = if register.has_other_names {
+  hazard_rows = if register.has_other_names {
     "welding,Hot Work = HW\nmanhole,Gas Test = GT; Hot Work = Hot Works\n"
   } else {
     "welding,Hot Work\nmanhole,Confined Space; Gas Test\n"
   }
 
-  expect check_day(rules, tasks, register.file(), options)
-    == CommandResult { exit_code: if failed.is_empty() { 0 } else { 1 }, stdout }
+  day = Day { hazards: "{hazard_headings}{hazard_rows}", tasks, permits: register.file(), options }
+  expect day.check() == CommandResult { exit_code: if failed.is_empty() { 0 } else { 1 }, stdout }
 }
 
 test "what's in force, and the reasons for what isn't, match a model of the rules" (
   register: ModelRegister,
 ) with scenarios {
-  with_site(() => {
-    expect_as_modeled(register)
+  expect_as_modeled(register)
 
-    // A long register nearly always covers a task, which leaves no reasons to compare.
-    lapsed = register.rows.filter(row => register.reason(row) is not none)
-    expect_as_modeled(ModelRegister { ..register, rows: lapsed })
-  })
+  // A long register nearly always covers a task, which leaves no reasons to compare.
+  lapsed = register.rows.filter(row => register.reason(row) is not none)
+  expect_as_modeled(ModelRegister { ..register, rows: lapsed })
 }
 
 // These have each kind of change that Greek makes in capitals.
@@ -1192,18 +1109,17 @@ fn greek_outcome(rows: [GreekRow], spell: fn(GreekName) -> Text) -> (Int, Text) 
 
   own_name = spell(GreekName { word: :permit, is_upper: false })
   other_name = spell(GreekName { word: :may, is_upper: true })
-  outcome = check_day("welding,{own_name} = {other_name}\n", tasks, permits)
+  hazards = "{hazard_headings}welding,{own_name} = {other_name}\n"
+  outcome = Day { hazards, tasks: "{task_headings}{tasks}", permits }.check()
   (outcome.exit_code, outcome.stdout.lines().last() else "")
 }
 
 test "Greek names and ids, in either case, get the verdicts that English ones do" (
   drawn: List<GreekRow>,
 ) with scenarios {
-  with_site(() => {
-    // A long register nearly always gives some permit two types, and is refused.
-    for rows in [drawn, drawn.map(row => GreekRow { ..row, kind: row.id })] {
-      expect greek_outcome(rows, named => named.typed())
-        == greek_outcome(rows, named => named.word.name)
-    }
-  })
+  // A long register nearly always gives some permit two types, and is refused.
+  for rows in [drawn, drawn.map(row => GreekRow { ..row, kind: row.id })] {
+    expect greek_outcome(rows, named => named.typed())
+      == greek_outcome(rows, named => named.word.name)
+  }
 }
