@@ -8,7 +8,7 @@ const welding_task = "T1,Steel,day,Welding rails\n"
 
 // The files and options of one morning's check. A test gives just those that it's about. Otherwise
 // there's one task, which needs a Hot Work permit, and no permit.
-data Day {
+pub data Day {
   hazards: Text = "{hazard_headings}welding,Hot Work\nmanhole,Confined Space; Gas Test\n",
   tasks: Text = "{task_headings}{welding_task}",
   permits: Text = permit_headings,
@@ -16,7 +16,7 @@ data Day {
 }
 
 // Runs the command on a machine of its own.
-fn Day.check(self) -> CommandResult {
+pub fn Day.check(self) -> CommandResult {
   var outcome = CommandResult {}
   @play(() => { outcome = run_command("{@options} {all_files}".trim()) })
   outcome
@@ -79,7 +79,7 @@ test "a withdrawn permit lets no task pass" with scenarios {
   expect Day { permits }.check().exit_code == exit_code
 }
 
-fn refusal(message: Str) -> CommandResult {
+pub fn refusal(message: Str) -> CommandResult {
   CommandResult { exit_code: 2, stderr: "permit-check: {message}\n" }
 }
 
@@ -319,7 +319,7 @@ test "a second list in the same file isn't read by the first one's headings" wit
     == refusal("tasks.csv, line 3: the headings are repeated here, but a file has only one list")
 }
 
-fn list_refusal(line: Int, phrase: Str) -> CommandResult {
+pub fn list_refusal(line: Int, phrase: Str) -> CommandResult {
   advice = "put ; between phrases, or a space between words"
   refusal("hazards.csv, line {line}: \"{phrase}\" looks like a list; {advice}")
 }
@@ -649,477 +649,4 @@ test "a report that nobody received isn't a success" with scenarios {
     process.close_output()
     expect process.wait_for_exit(1m) == 3
   })
-}
-
-// A model of the spec, which shares no code with the program. There are few words, so that phrases
-// often overlap, nearly match, or are listed twice.
-type Word = hot | work | works
-type Kind = fire | entry | height
-type Crew = a | ab
-type Shift = day | night
-
-table Gap | text: Str {
-  space   | " "
-  hyphen  | "-"
-  slash   | " / "
-}
-
-// What a kind may also be called. The last is another kind's own name, unless it's given to `fire`.
-type Alias = hw | cs | wah | fire
-
-// How the person who wrote a row typed it.
-data Style { is_upper: Bool, gap: Gap }
-
-data ModelPhrase { first: Word, second: Word?, third: Word? }
-
-data ModelRule {
-  phrase: ModelPhrase,
-  other_phrase: ModelPhrase?,
-  kind: Kind,
-  other_kind: Kind?,
-  aliases: (Alias?, Alias?),  // These go to the last of its kinds.
-  style: Style,
-}
-
-data ModelTask { crew: Crew, shift: Shift, words: List<Word>, style: Style }
-
-// Two rows with the same kind, alias and `is_spare` are entries of one permit.
-data ModelPermit {
-  kind: Kind,
-  alias: Alias?,  // If there is one, it's typed in place of the kind.
-  is_spare: Bool,
-  crew: Crew,
-  other_crew: Crew,
-  shift: Shift,
-  other_shift: Shift,
-}
-
-// A phrase and the kinds that it requires, with the spelling of each.
-data Listing { words: List<Word>, text: Text, kinds: List<(Kind, Text)> }
-
-fn Style.spell(self, names: [Str]) -> Text {
-  joined = names.join(@gap.text)
-  if @is_upper { joined.upper_ascii() } else { joined }
-}
-
-fn ModelPhrase.words(self) -> List<Word> {
-  [some(@first), @second, @third].filter_map(word => word)
-}
-
-fn ModelRule.listings(self) -> List<Listing> {
-  kinds = [some(@kind), @other_kind].filter_map(kind => kind)
-  [some(@phrase), @other_phrase].filter_map(phrase => phrase).map(phrase => Listing {
-    words: phrase.words(),
-    text: @style.spell(phrase.words().map(word => word.name)),
-    kinds: kinds.map(kind => (kind, @style.spell([kind.name]))),
-  })
-}
-
-// Returns the refusal for the first phrase that has a slash between its words.
-fn model_refusal(rules: [ModelRule]) -> CommandResult? {
-  for at, rule in rules {
-    listing = rule.listings().first_where(listing => listing.text.has('/')) else continue
-    return list_refusal(at + 2, listing.text)
-  }
-
-  none
-}
-
-fn ModelRule.without_slashes(self) -> ModelRule {
-  if @style.gap is not :slash { return self }
-  ModelRule { ..self, style: Style { ..@style, gap: :hyphen } }
-}
-
-fn ModelRule.other_names(self) -> List<Text> {
-  [@aliases.0, @aliases.1].filter_map(alias => @style.spell([(try alias).name]))
-}
-
-fn ModelRule.without_aliases(self) -> ModelRule { ModelRule { ..self, aliases: (none, none) } }
-
-// Returns each name in the rule, with its kind and the spelling of that kind's own name.
-fn ModelRule.meanings(self) -> List<(Text, Kind, Text)> {
-  kinds = @listings()[0].kinds
-  (last_kind, last_spelling) = kinds[kinds.size - 1]
-  kinds.map(((kind, spelling)) => (spelling, kind, spelling))
-    + @other_names().map(name => (name, last_kind, last_spelling))
-}
-
-// Returns the refusal for the first name that's given to a second kind.
-fn model_clash(rules: [ModelRule]) -> CommandResult? {
-  var earlier = List<(Text, Kind, Text)>()
-  for at, rule in rules {
-    for (name, kind, spelling) in rule.meanings() {
-      if earlier.first_where(other => other.0.equals_no_case_ascii(name) and other.1 != kind)
-          is some(other) {
-        reason = "is already a name of {other.2}, and one name can't stand for two types"
-        return refusal("hazards.csv, line {at + 2}: \"{name}\" {reason}")
-      }
-
-      earlier.push((name, kind, spelling))
-    }
-  }
-
-  none
-}
-
-// Drops the aliases that clash, going down the table.
-fn without_clashes(rules: [ModelRule]) -> List<ModelRule> {
-  var kept = rules.map(rule => rule.without_aliases())
-  for at, rule in rules {
-    kept[at] = rule
-    if model_clash(kept) is not none { kept[at] = rule.without_aliases() }
-  }
-
-  kept
-}
-
-fn ModelTask.description(self) -> Text { "Do {@style.spell(@words.map(word => word.name))}." }
-
-fn ModelTask.mentions(self, phrase: [Word]) -> Bool {
-  for start in 0..@words.size {
-    if @words[start..].first_items(phrase.size) == phrase { return true }
-  }
-
-  false
-}
-
-fn ModelPermit.id(self) -> Text {
-  "P{Int(@kind)}{Int(@is_spare)}{@alias?.name else ""}".upper_ascii()
-}
-
-fn ModelPermit.typed(self) -> Str { @alias?.name else @kind.name }
-
-// `known` has all the names of one kind, in lower case.
-fn ModelPermit.covers(self, known: [Text], task: ModelTask) -> Bool {
-  known.any(name => name == @typed())
-    and [@crew, @other_crew].has(task.crew)
-    and [@shift, @other_shift].has(task.shift)
-}
-
-fn day_of(rules: [ModelRule], tasks: [ModelTask], issued: [ModelPermit]) -> Day {
-  var hazard_rows: Text = hazard_headings
-  for rule in rules {
-    listings = rule.listings()
-    phrases = listings.map(listing => listing.text).join("; ")
-    hazard_rows.add("{phrases},{listings[0].kinds.map(kind => kind.1).join("; ")}")
-    for name in rule.other_names() { hazard_rows.add(" = {name}") }
-    hazard_rows.add("\n")
-  }
-
-  var task_rows: Text = task_headings
-  for at, task in tasks {
-    task_rows.add("T{at},{task.crew.name},{task.shift.name},{task.description()}\n")
-  }
-
-  var permit_rows: Text = permit_headings
-  for permit in issued {
-    crews = "{permit.crew.name};{permit.other_crew.name}"
-    shifts = "{permit.shift.name};{permit.other_shift.name}"
-    permit_rows.add("{permit.id()},{permit.typed()},{crews},{shifts}\n".upper_ascii())
-  }
-
-  Day { hazards: hazard_rows, tasks: task_rows, permits: permit_rows }
-}
-
-// Returns each phrase that the task mentions, once, with the kinds from all of its listings.
-fn phrases_in(task: ModelTask, rules: [ModelRule]) -> List<Listing> {
-  mentioned =
-    rules.flat_map(rule => rule.listings()).filter(listing => task.mentions(listing.words))
-  var found = List<Listing>()
-  for listing in mentioned {
-    if found.any(earlier => earlier.words == listing.words) { continue }
-    kinds = mentioned.filter(other => other.words == listing.words).flat_map(other => other.kinds)
-    found.push(Listing { ..listing, kinds })
-  }
-
-  found
-}
-
-fn quoted(found: [Listing]) -> Text { found.map(listing => "\"{listing.text}\"").join(", ") }
-
-// Returns what the report should say about a task, and whether it passes.
-fn model_block(
-  id: Str,
-  task: ModelTask,
-  rules: [ModelRule],
-  issued: [ModelPermit],
-) -> (Text, Bool) {
-  found = phrases_in(task, rules)
-  meanings = rules.flat_map(rule => rule.meanings())
-  var seen = List<Kind>(), covered_lines = "", missing_lines = ""
-  for (kind, spelling) in found.flat_map(listing => listing.kinds) {
-    if seen.has(kind) { continue }
-    seen.push(kind)
-
-    known = meanings.filter(named => named.1 == kind).map(named => named.0.lower_ascii())
-    var ids = List<Text>()
-    for permit in issued {
-      if permit.covers(known, task) { ids.push_unique(permit.id()) }
-    }
-
-    if ids.is_empty() {
-      reasons = found.filter(listing => listing.kinds.any(named => named.0 == kind))
-      missing_lines.add("      MISSING: {spelling}, for {quoted(reasons)}\n")
-    } else {
-      covered_lines.add("      covered: {spelling}, by {ids.join(", ")}\n")
-    }
-  }
-
-  passes = missing_lines.is_empty()
-  block = """
-    {if passes { "PASS" } else { "FAIL" }}  {id} (crew {task.crew.name}, shift {task.shift.name})
-          task:    {task.description()}
-          phrases: {if found.is_empty() { "none" } else { quoted(found) }}
-    {covered_lines}{missing_lines}
-
-    """
-  (block, passes)
-}
-
-fn model_result(rules: [ModelRule], tasks: [ModelTask], issued: [ModelPermit]) -> CommandResult {
-  var stdout = "", failed = List<Text>()
-  for at, task in tasks {
-    (block, passes) = model_block("T{at}", task, rules, issued)
-    stdout.add(block)
-    if not passes { failed.push("T{at}") }
-  }
-
-  stdout.add(if tasks.size == 1 { "1 task" } else { "{tasks.size} tasks" })
-  stdout.add(": {tasks.size - failed.size} passed, {failed.size} failed")
-  stdout.add(if failed.is_empty() { "\n" } else { " ({failed.join(", ")})\n" })
-  CommandResult { exit_code: if failed.is_empty() { 0 } else { 1 }, stdout }
-}
-
-test "the whole report and the exit code match a model of the spec" (
-  first_rule: ModelRule,
-  other_rules: List<ModelRule>,
-  tasks: List<ModelTask>,
-  issued: List<ModelPermit>,
-) with scenarios {
-  drawn = other_rules + [first_rule]  // An empty table is refused.
-  var rules = drawn.map(rule => rule.without_aliases())
-  if model_refusal(rules) is some(refused) {
-    expect day_of(rules, tasks, issued).check() == refused
-    rules = rules.map(rule => rule.without_slashes())
-  }
-
-  plain = issued.map(permit => ModelPermit { ..permit, alias: none })
-  expect day_of(rules, tasks, plain).check() == model_result(rules, tasks, plain)
-
-  // The same day is checked again, with its aliases.
-  rules = drawn.map(rule => rule.without_slashes())
-  if model_clash(rules) is some(refused) {
-    expect day_of(rules, tasks, issued).check() == refused
-    rules = without_clashes(rules)
-  }
-
-  expect day_of(rules, tasks, issued).check() == model_result(rules, tasks, issued)
-}
-
-// A model of the rules on what's in force. There are few permits and days, so that a permit often
-// has several rows, and rows often tie or end next to the day.
-const model_days: List<Text> = [
-  "2026-12-29", "2026-12-30", "2026-12-31", "2027-01-01", "2027-01-02", "2027-01-03", "2027-01-04",
-]
-
-type ModelDay = Int where 0 <= it <= 6
-type PermitNumber = Int where 0 <= it <= 7
-
-table Status | text: Str  | stands: Bool {
-  active     | "Active"   | true
-  shouted    | "ACTIVE"   | true
-  issued     | "issued"   | true
-  on_hold    | "On hold"  | false
-  inactive   | "Inactive" | false
-}
-
-table Scope   | crews: Str        | shifts: Str {
-  everyone    | "Steel; Drainage" | "day; night"
-  by_day      | "Steel; Drainage" | "day"
-  steel       | "Steel"           | "day; night"
-  steel_night | "Steel"           | "night"
-}
-
-data ModelRow {
-  number: PermitNumber,
-  is_upper: Bool,
-  scope: Scope,
-  status: Status,
-  ends: (ModelDay, ModelDay),
-}
-
-// The file has date columns if there's a day.
-data ModelRegister {
-  rows: List<ModelRow>,
-  has_status: Bool,
-  has_other_names: Bool,
-  today: ModelDay?,
-}
-
-fn ModelRow.id(self) -> Text {
-  if @is_upper { "P{@number}" } else { "p{@number}" }
-}
-
-fn ModelRow.permit_type(self) -> Str {
-  if @number == 7 { "Gas Test" } else { "Hot Work" }
-}
-
-fn ModelRow.any_name(self) -> Str {
-  match @number {
-    1 | 4 => "HW"
-    2 | 5 => "hot works"
-    7 => "GT"
-    else => @permit_type()
-  }
-}
-
-fn ModelRow.first(self) -> Int { min(@ends.0, @ends.1) }
-fn ModelRow.last(self) -> Int { max(@ends.0, @ends.1) }
-
-fn ModelRegister.file(self) -> Text {
-  var text = "id,type,crews,shifts"
-  if @has_status { text.add(",status") }
-  if @today is not none { text.add(",valid from,valid until") }
-  for row in @rows {
-    typed = if @has_other_names { row.any_name() } else { row.permit_type() }
-    text.add("\n{row.id()},{typed},{row.scope.crews},{row.scope.shifts}")
-    if @has_status { text.add(",{row.status.text}") }
-    if @today is not none {
-      text.add(",{model_days[row.first()]},{model_days[row.last()]}")
-    }
-  }
-
-  text
-}
-
-fn ModelRegister.distance(self, row: ModelRow) -> Int {
-  today = @today else return 0
-  max(0, max(row.first() - today, today - row.last()))
-}
-
-// Returns why the row isn't in force, or none if it is.
-fn ModelRegister.reason(self, row: ModelRow) -> Text? {
-  for other in @rows {
-    if @has_status and other.number == row.number and not other.status.stands {
-      return copy other.status.text
-    }
-  }
-
-  today = try @today
-  if row.last() < today { return "ended {model_days[row.last()]}" }
-  if row.first() > today { return "starts {model_days[row.first()]}" }
-  none
-}
-
-// Returns what the report should say about a welding task's permits, and whether it passes.
-fn ModelRegister.verdict(self, crew: Str, shift: Str) -> (Text, Bool) {
-  considered = @rows.filter(row => {
-    row.permit_type() == "Hot Work"
-      and row.scope.crews.contains(crew)
-      and row.scope.shifts.contains(shift)
-  })
-
-  var seen = Set<Int>(), listed = List<Text>()
-  for row in considered {
-    if @reason(row) is none and seen.add(row.number) { listed.push(row.id()) }
-  }
-
-  if not listed.is_empty() {
-    return ("      covered: Hot Work, by {listed.join(", ")}\n", true)
-  }
-
-  for distance in 0..model_days.size {
-    for row in considered {
-      if @distance(row) == distance and @reason(row) is some(reason) and seen.add(row.number) {
-        listed.push("{row.id()} ({reason})")
-      }
-    }
-  }
-
-  var lines = "      MISSING: Hot Work, for \"welding\"\n"
-  if not listed.is_empty() {
-    lines.add("{" ".repeat(15)}not in force: {listed.first_items(3).join(", ")}")
-    lines.add(if listed.size > 3 { " and {listed.size - 3} more\n" } else { "\n" })
-  }
-
-  (lines, false)
-}
-
-fn expect_as_modeled(register: ModelRegister) {
-  var options = "", tasks: Text = task_headings, stdout = "", failed = List<Str>()
-  if register.today is some(today) {
-    options = "--date {model_days[today]}"
-    stdout = "Permits checked for {model_days[today]}\n\n"
-  }
-
-  for (id, crew, shift) in [("T1", "Steel", "day"), ("T2", "Drainage", "night")] {
-    tasks.add("{id},{crew},{shift},Welding\n")
-    (lines, passes) = register.verdict(crew, shift)
-    if not passes { failed.push(id) }
-    stdout.add("{if passes { "PASS" } else { "FAIL" }}  {id} (crew {crew}, shift {shift})\n")
-    stdout.add("      task:    Welding\n      phrases: \"welding\"\n{lines}\n")
-  }
-
-  stdout.add("2 tasks: {2 - failed.size} passed, {failed.size} failed")
-  stdout.add(if failed.is_empty() { "\n" } else { " ({failed.join(", ")})\n" })
-  hazard_rows = if register.has_other_names {
-    "welding,Hot Work = HW\nmanhole,Gas Test = GT; Hot Work = Hot Works\n"
-  } else {
-    "welding,Hot Work\nmanhole,Confined Space; Gas Test\n"
-  }
-
-  day = Day { hazards: "{hazard_headings}{hazard_rows}", tasks, permits: register.file(), options }
-  expect day.check() == CommandResult { exit_code: if failed.is_empty() { 0 } else { 1 }, stdout }
-}
-
-test "what's in force, and the reasons for what isn't, match a model of the rules" (
-  register: ModelRegister,
-) with scenarios {
-  expect_as_modeled(register)
-
-  // A long register nearly always covers a task, which leaves no reasons to compare.
-  lapsed = register.rows.filter(row => register.reason(row) is not none)
-  expect_as_modeled(ModelRegister { ..register, rows: lapsed })
-}
-
-// These have each kind of change that Greek makes in capitals.
-table GreekWord | small: Str | capitals: Str {
-  permit        | "Άδεια"    | "ΑΔΕΙΑ"
-  may           | "Μάιος"    | "ΜΑΪΟΣ"
-  morning       | "πρωΐ"     | "ΠΡΩΙ"
-}
-
-data GreekName { word: GreekWord, is_upper: Bool }
-data GreekRow { id: GreekName, kind: GreekName, crew: GreekName, shift: GreekName, status: Status }
-
-fn GreekName.typed(self) -> Str {
-  if @is_upper { @word.capitals } else { @word.small }
-}
-
-// Returns the exit code and the summary of a day with two tasks for each row. One has its crew and
-// shift, and the other has them swapped.
-fn greek_outcome(rows: [GreekRow], spell: fn(GreekName) -> Text) -> (Int, Text) {
-  var tasks = "", permits = "id,type,crews,shifts,status\n"
-  for row in rows {
-    tasks.add("T{tasks.count("\n")},{spell(row.shift)},{spell(row.crew)},Welding\n")
-    tasks.add("T{tasks.count("\n")},{spell(row.crew)},{spell(row.shift)},Welding\n")
-    cells = [row.id, row.kind, row.crew, row.shift].map(named => spell(named))
-    permits.add("{cells.join(",")},{row.status.text}\n")
-  }
-
-  own_name = spell(GreekName { word: :permit, is_upper: false })
-  other_name = spell(GreekName { word: :may, is_upper: true })
-  hazards = "{hazard_headings}welding,{own_name} = {other_name}\n"
-  outcome = Day { hazards, tasks: "{task_headings}{tasks}", permits }.check()
-  (outcome.exit_code, outcome.stdout.lines().last() else "")
-}
-
-test "Greek names and ids, in either case, get the verdicts that English ones do" (
-  drawn: List<GreekRow>,
-) with scenarios {
-  // A long register nearly always gives some permit two types, and is refused.
-  for rows in [drawn, drawn.map(row => GreekRow { ..row, kind: row.id })] {
-    expect greek_outcome(rows, named => named.typed())
-      == greek_outcome(rows, named => named.word.name)
-  }
 }
