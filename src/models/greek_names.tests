@@ -12,7 +12,14 @@ table GreekWord | small: Str | capitals: Str {
 }
 
 data GreekName { word: GreekWord, is_upper: Bool }
-data GreekRow { id: GreekName, kind: GreekName, crew: GreekName, shift: GreekName, status: Status }
+
+data GreekRow {
+  id: GreekName,
+  permit_type: GreekName,
+  crew: GreekName,
+  shift: GreekName,
+  status: Status,
+}
 
 fn GreekName.typed(self) -> Str {
   if @is_upper { @word.capitals } else { @word.small }
@@ -25,7 +32,7 @@ fn greek_outcome(rows: [GreekRow], spell: fn(GreekName) -> Text) -> (Int, Text) 
   for row in rows {
     tasks.add("T{tasks.count("\n")},{spell(row.shift)},{spell(row.crew)},Welding\n")
     tasks.add("T{tasks.count("\n")},{spell(row.crew)},{spell(row.shift)},Welding\n")
-    cells = [row.id, row.kind, row.crew, row.shift].map(named => spell(named))
+    cells = [row.id, row.permit_type, row.crew, row.shift].map(named => spell(named))
     permits.add("{cells.join(",")},{row.status.text}\n")
   }
 
@@ -40,7 +47,7 @@ test "Greek names and ids, in either case, get the verdicts that English ones do
   drawn: List<GreekRow>,
 ) with scenarios {
   // A long register nearly always gives some permit two types, and is refused.
-  for rows in [drawn, drawn.map(row => GreekRow { ..row, kind: row.id })] {
+  for rows in [drawn, drawn.map(row => GreekRow { ..row, permit_type: row.id })] {
     expect greek_outcome(rows, named => named.typed())
       == greek_outcome(rows, named => named.word.name)
   }

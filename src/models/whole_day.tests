@@ -5,7 +5,7 @@ import ../helpers { hazard_headings, permit_headings, task_headings }
 import ../main { Day, list_refusal, refusal }
 
 type Word = hot | work | works
-type Kind = fire | entry | height
+type PermitType = fire | entry | height
 type Crew = a | ab
 type Shift = day | night
 
@@ -15,8 +15,8 @@ table Gap | text: Str {
   slash   | " / "
 }
 
-// What a kind may also be called. The last is another kind's own name, unless it's given to `fire`.
-type Alias = hw | cs | wah | fire
+// What a type may also be called. The last is another type's own name, unless it's given to `fire`.
+type OtherName = hw | cs | wah | fire
 
 // How the person who wrote a row typed it.
 data Style { is_upper: Bool, gap: Gap }
@@ -26,18 +26,18 @@ data ModelPhrase { first: Word, second: Word?, third: Word? }
 data ModelRule {
   phrase: ModelPhrase,
   other_phrase: ModelPhrase?,
-  kind: Kind,
-  other_kind: Kind?,
-  aliases: (Alias?, Alias?),  // These go to the last of its kinds.
+  permit_type: PermitType,
+  second_type: PermitType?,
+  other_names: (OtherName?, OtherName?),  // These go to the last of its types.
   style: Style,
 }
 
 data ModelTask { crew: Crew, shift: Shift, words: List<Word>, style: Style }
 
-// Two rows with the same kind, alias and `is_spare` are entries of one permit.
-data ModelPermit {
-  kind: Kind,
-  alias: Alias?,  // If there is one, it's typed in place of the kind.
+// Two of these with the same type, other name and `is_spare` are rows of one permit.
+data ModelPermitRow {
+  permit_type: PermitType,
+  other_name: OtherName?,  // If there is one, it's typed in place of the type.
   is_spare: Bool,
   crew: Crew,
   other_crew: Crew,
@@ -45,8 +45,8 @@ data ModelPermit {
   other_shift: Shift,
 }
 
-// A phrase and the kinds that it requires, with the spelling of each.
-data Listing { words: List<Word>, text: Text, kinds: List<(Kind, Text)> }
+// A phrase and the types that it requires, with the spelling of each.
+data Listing { words: List<Word>, text: Text, permit_types: List<(PermitType, Text)> }
 
 fn Style.spell(self, names: [Str]) -> Text {
   joined = names.join(@gap.text)
@@ -58,11 +58,11 @@ fn ModelPhrase.words(self) -> List<Word> {
 }
 
 fn ModelRule.listings(self) -> List<Listing> {
-  kinds = [some(@kind), @other_kind].filter_map(kind => kind)
+  permit_types = [some(@permit_type), @second_type].filter_map(permit_type => permit_type)
   [some(@phrase), @other_phrase].filter_map(phrase => phrase).map(phrase => Listing {
     words: phrase.words(),
     text: @style.spell(phrase.words().map(word => word.name)),
-    kinds: kinds.map(kind => (kind, @style.spell([kind.name]))),
+    permit_types: permit_types.map(permit_type => (permit_type, @style.spell([permit_type.name]))),
   })
 }
 
@@ -81,44 +81,46 @@ fn ModelRule.without_slashes(self) -> ModelRule {
   ModelRule { ..self, style: Style { ..@style, gap: :hyphen } }
 }
 
-fn ModelRule.other_names(self) -> List<Text> {
-  [@aliases.0, @aliases.1].filter_map(alias => @style.spell([(try alias).name]))
+fn ModelRule.spelled_other_names(self) -> List<Text> {
+  [@other_names.0, @other_names.1].filter_map(other_name => @style.spell([(try other_name).name]))
 }
 
-fn ModelRule.without_aliases(self) -> ModelRule { ModelRule { ..self, aliases: (none, none) } }
-
-// Returns each name in the rule, with its kind and the spelling of that kind's own name.
-fn ModelRule.meanings(self) -> List<(Text, Kind, Text)> {
-  kinds = @listings()[0].kinds
-  (last_kind, last_spelling) = kinds[kinds.size - 1]
-  kinds.map(((kind, spelling)) => (spelling, kind, spelling))
-    + @other_names().map(name => (name, last_kind, last_spelling))
+fn ModelRule.without_other_names(self) -> ModelRule {
+  ModelRule { ..self, other_names: (none, none) }
 }
 
-// Returns the refusal for the first name that's given to a second kind.
+// Returns each name in the rule, with its type and the spelling of that type's own name.
+fn ModelRule.meanings(self) -> List<(Text, PermitType, Text)> {
+  permit_types = @listings()[0].permit_types
+  (last_type, last_spelling) = permit_types[permit_types.size - 1]
+  permit_types.map(((permit_type, spelling)) => (spelling, permit_type, spelling))
+    + @spelled_other_names().map(name => (name, last_type, last_spelling))
+}
+
+// Returns the refusal for the first name that's given to a second type.
 fn model_clash(rules: [ModelRule]) -> CommandResult? {
-  var earlier = List<(Text, Kind, Text)>()
+  var earlier = List<(Text, PermitType, Text)>()
   for at, rule in rules {
-    for (name, kind, spelling) in rule.meanings() {
-      if earlier.first_where(other => other.0.equals_no_case_ascii(name) and other.1 != kind)
+    for (name, permit_type, spelling) in rule.meanings() {
+      if earlier.first_where(other => other.0.equals_no_case_ascii(name) and other.1 != permit_type)
           is some(other) {
         reason = "is already a name of {other.2}, and one name can't stand for two types"
         return refusal("hazards.csv, line {at + 2}: \"{name}\" {reason}")
       }
 
-      earlier.push((name, kind, spelling))
+      earlier.push((name, permit_type, spelling))
     }
   }
 
   none
 }
 
-// Drops the aliases that clash, going down the table.
+// Drops the other names that clash, going down the table.
 fn without_clashes(rules: [ModelRule]) -> List<ModelRule> {
-  var kept = rules.map(rule => rule.without_aliases())
+  var kept = rules.map(rule => rule.without_other_names())
   for at, rule in rules {
     kept[at] = rule
-    if model_clash(kept) is not none { kept[at] = rule.without_aliases() }
+    if model_clash(kept) is not none { kept[at] = rule.without_other_names() }
   }
 
   kept
@@ -134,26 +136,27 @@ fn ModelTask.mentions(self, phrase: [Word]) -> Bool {
   false
 }
 
-fn ModelPermit.id(self) -> Text {
-  "P{Int(@kind)}{Int(@is_spare)}{@alias?.name else ""}".upper_ascii()
+fn ModelPermitRow.id(self) -> Text {
+  "P{Int(@permit_type)}{Int(@is_spare)}{@other_name?.name else ""}".upper_ascii()
 }
 
-fn ModelPermit.typed(self) -> Str { @alias?.name else @kind.name }
+fn ModelPermitRow.typed(self) -> Str { @other_name?.name else @permit_type.name }
 
-// `known` has all the names of one kind, in lower case.
-fn ModelPermit.covers(self, known: [Text], task: ModelTask) -> Bool {
+// `known` has all the names of one type, in lower case.
+fn ModelPermitRow.covers(self, known: [Text], task: ModelTask) -> Bool {
   known.any(name => name == @typed())
     and [@crew, @other_crew].has(task.crew)
     and [@shift, @other_shift].has(task.shift)
 }
 
-fn day_of(rules: [ModelRule], tasks: [ModelTask], issued: [ModelPermit]) -> Day {
+fn day_of(rules: [ModelRule], tasks: [ModelTask], issued: [ModelPermitRow]) -> Day {
   var hazard_rows: Text = hazard_headings
   for rule in rules {
     listings = rule.listings()
     phrases = listings.map(listing => listing.text).join("; ")
-    hazard_rows.add("{phrases},{listings[0].kinds.map(kind => kind.1).join("; ")}")
-    for name in rule.other_names() { hazard_rows.add(" = {name}") }
+    required = listings[0].permit_types.map(named => named.1).join("; ")
+    hazard_rows.add("{phrases},{required}")
+    for name in rule.spelled_other_names() { hazard_rows.add(" = {name}") }
     hazard_rows.add("\n")
   }
 
@@ -172,15 +175,16 @@ fn day_of(rules: [ModelRule], tasks: [ModelTask], issued: [ModelPermit]) -> Day 
   Day { hazards: hazard_rows, tasks: task_rows, permits: permit_rows }
 }
 
-// Returns each phrase that the task mentions, once, with the kinds from all of its listings.
+// Returns each phrase that the task mentions, once, with the types from all of its listings.
 fn phrases_in(task: ModelTask, rules: [ModelRule]) -> List<Listing> {
   mentioned =
     rules.flat_map(rule => rule.listings()).filter(listing => task.mentions(listing.words))
   var found = List<Listing>()
   for listing in mentioned {
     if found.any(earlier => earlier.words == listing.words) { continue }
-    kinds = mentioned.filter(other => other.words == listing.words).flat_map(other => other.kinds)
-    found.push(Listing { ..listing, kinds })
+    permit_types =
+      mentioned.filter(other => other.words == listing.words).flat_map(other => other.permit_types)
+    found.push(Listing { ..listing, permit_types })
   }
 
   found
@@ -193,23 +197,23 @@ fn model_block(
   id: Str,
   task: ModelTask,
   rules: [ModelRule],
-  issued: [ModelPermit],
+  issued: [ModelPermitRow],
 ) -> (Text, Bool) {
   found = phrases_in(task, rules)
   meanings = rules.flat_map(rule => rule.meanings())
-  var seen = List<Kind>(), covered_lines = "", missing_lines = ""
-  for (kind, spelling) in found.flat_map(listing => listing.kinds) {
-    if seen.has(kind) { continue }
-    seen.push(kind)
+  var seen = List<PermitType>(), covered_lines = "", missing_lines = ""
+  for (permit_type, spelling) in found.flat_map(listing => listing.permit_types) {
+    if seen.has(permit_type) { continue }
+    seen.push(permit_type)
 
-    known = meanings.filter(named => named.1 == kind).map(named => named.0.lower_ascii())
+    known = meanings.filter(named => named.1 == permit_type).map(named => named.0.lower_ascii())
     var ids = List<Text>()
     for permit in issued {
       if permit.covers(known, task) { ids.push_unique(permit.id()) }
     }
 
     if ids.is_empty() {
-      reasons = found.filter(listing => listing.kinds.any(named => named.0 == kind))
+      reasons = found.filter(listing => listing.permit_types.any(named => named.0 == permit_type))
       missing_lines.add("      MISSING: {spelling}, for {quoted(reasons)}\n")
     } else {
       covered_lines.add("      covered: {spelling}, by {ids.join(", ")}\n")
@@ -227,7 +231,7 @@ fn model_block(
   (block, passes)
 }
 
-fn model_result(rules: [ModelRule], tasks: [ModelTask], issued: [ModelPermit]) -> CommandResult {
+fn model_result(rules: [ModelRule], tasks: [ModelTask], issued: [ModelPermitRow]) -> CommandResult {
   var stdout = "", failed = List<Text>()
   for at, task in tasks {
     (block, passes) = model_block("T{at}", task, rules, issued)
@@ -245,19 +249,19 @@ test "the whole report and the exit code match a model of the spec" (
   first_rule: ModelRule,
   other_rules: List<ModelRule>,
   tasks: List<ModelTask>,
-  issued: List<ModelPermit>,
+  issued: List<ModelPermitRow>,
 ) with scenarios {
   drawn = other_rules + [first_rule]  // An empty table is refused.
-  var rules = drawn.map(rule => rule.without_aliases())
+  var rules = drawn.map(rule => rule.without_other_names())
   if model_refusal(rules) is some(refused) {
     expect day_of(rules, tasks, issued).check() == refused
     rules = rules.map(rule => rule.without_slashes())
   }
 
-  plain = issued.map(permit => ModelPermit { ..permit, alias: none })
+  plain = issued.map(permit => ModelPermitRow { ..permit, other_name: none })
   expect day_of(rules, tasks, plain).check() == model_result(rules, tasks, plain)
 
-  // The same day is checked again, with its aliases.
+  // The same day is checked again, with its other names.
   rules = drawn.map(rule => rule.without_slashes())
   if model_clash(rules) is some(refused) {
     expect day_of(rules, tasks, issued).check() == refused
