@@ -139,6 +139,17 @@ test "a line break beside a ; only pads a required type" {
     == [name("Entry").key, name("Gas").key]
 }
 
+test "a line break behind an invisible character doesn't pad a phrase" {
+  typed = "\u{200b}\nweld"
+  expect hazard_problem("\"{typed}\",Hot") == (2, :ambiguous_phrase(typed))
+}
+
+test "in one row, a listed type is reported first, then a blank name, a phrase and a taken name" {
+  expect hazard_problem("weld*,\"Hot =; Entry, Gas\"") == (2, :ambiguous_type("Entry, Gas"))
+  expect hazard_problem("weld*,A = X; B = X; Hot =") == (2, :blank_type_name("Hot ="))
+  expect hazard_problem("weld*,A = X; B = X") == (2, :pattern_phrase("weld*"))
+}
+
 test "a hazard has each type's own name, and the table has them all" {
   equals = each("=", " = ", "\t=\u{a0}")
   hazard_table = read_hazards("{hazard_headings}tank,Entry{equals}CS{equals}Tank  Entry; Gas")

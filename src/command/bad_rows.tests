@@ -28,17 +28,23 @@ test "each problem in a row is explained, with its file and line" with scenarios
   expect day.check() == refusal(message)
 }
 
+test "a bad row is reported before an unclosed quote that's below it" with scenarios {
+  permits = "{permit_headings}HW-1,Hot Work,,day\nHW-2,Hot Work,\"Steel,day\n"
+  expect Day { permits }.check() == refusal("permits.csv, line 2: \"crews\" is blank")
+}
+
 // A spreadsheet adds a blank heading over a cell that a comma split off, or beside a merged one.
 test "text with no heading is refused, and isn't left out of the check" with scenarios {
   reason = "has no heading, so it wouldn't be checked"
-  expect Day { tasks: "id,crew,shift,description,\nT1,Delta,day,Sweep, then hot work\n" }.check()
-    == refusal("tasks.csv, line 2: \"then hot work\" {reason}")
+  expect Day { tasks: "id,crew,shift,description,\nT1,Delta,day,Sweep, then welding\n" }.check()
+    == refusal("tasks.csv, line 2: \"then welding\" {reason}")
   expect Day { hazards: "phrase,requires,,notes\nhot work,Hot,Fire Watch,\n" }.check()
     == refusal("hazards.csv, line 2: \"Fire Watch\" {reason}")
 }
 
 test "a second list in the same file isn't read by the first one's headings" with scenarios {
-  second_list = "\u{feff}id,description,crew,shift\nT2,Hot work,Delta,night\n"
+  start = each("", "\u{feff}")
+  second_list = "{start}id,description,crew,shift\nT2,Hot work,Delta,night\n"
   expect Day { tasks: "{task_headings}T1,Alpha,day,Sweep\n{second_list}" }.check()
     == refusal("tasks.csv, line 3: the headings are repeated here, but a file has only one list")
 }

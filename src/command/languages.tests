@@ -47,6 +47,21 @@ test "capitals can't give a permit with a Greek id a second type" with scenarios
   expect Day { tasks, permits }.check() == refusal("permits.csv, line 3: permit ΑΔΕΙΑ-1 {reason}")
 }
 
+test "Greek accents count in a heading, though not in a phrase" with scenarios {
+  hazards = "{hazard_headings}ύψος,Work at Height\n"
+  tasks = "id,crew,shift,description,πότε,ποτέ\nT1,Steel,day,ΕΡΓΑΣΙΑ ΣΕ ΥΨΟΣ,a,b\n"
+  stdout = """
+    FAIL  T1 (crew Steel, shift day)
+          task:    ΕΡΓΑΣΙΑ ΣΕ ΥΨΟΣ
+          phrases: "ύψος"
+          MISSING: Work at Height, for "ύψος"
+
+    1 task: 0 passed, 1 failed (T1)
+
+    """
+  expect Day { hazards, tasks }.check() == CommandResult { exit_code: 1, stdout }
+}
+
 test "a phrase in Javanese or Yi is found inside a sentence" with scenarios {
   hazards = "{hazard_headings}ꦭꦱ꧀; ꀀꀁ,Hot Work\n"
   tasks = "{task_headings}T1,Steel,day,ꦭꦱ꧀ꦮꦼꦱꦶ\nT2,Steel,day,ꀀꀁꀃ\n"

@@ -157,8 +157,9 @@ test "a blank or a list among a type's names is refused" with scenarios {
 }
 
 test "one permit can't count as two types that share a name" with scenarios {
-  hazards = "{hazard_headings}welding,Hot Work = HW\nrails,{each("Height Work = HW", "HW")}\n"
-  message = "\"HW\" is already a name of Hot Work, and one name can't stand for two types"
+  typed = each("HW", "hw")
+  hazards = "{hazard_headings}welding,Hot Work = HW\nrails,{each("Height Work = ", "")}{typed}\n"
+  message = "\"{typed}\" is already a name of Hot Work, and one name can't stand for two types"
   expect Day { hazards, permits: "{permit_headings}P1,HW,Steel,day\n" }.check()
     == refusal("hazards.csv, line 3: {message}")
 }
