@@ -1,76 +1,16 @@
-// Reads the three CSV files. A row that can't be understood is a failure, since skipping it could
-// let a task pass.
-import csv
+// Reads the three CSV files.
 import time { Date }
 import unicode
 import ./cross_check { Task }
 import ./hazards { Hazard, Phrase }
-import ./names { Name, is_blank }
+import ./input/cells { cell, date, has_date, has_names, items, name_list, one_name, split_list }
+import ./input/layout { open, refuse_damage, refuse_misplaced }
+import ./input/marks { is_joining_sign, is_pattern_mark, looks_like_list }
+import ./input/problems { Invalid, bad_row }
+import ./input/sheet { Row, Sheet, has_no_joined_rows }
+import ./names { Name }
 import ./permits { Period, Permit, Register }
-import ./sheet { Damage, Row, Sheet, has_no_joined_rows }
 import ./type_names { Naming, TypeNames }
-
-// `line` is none for a problem with the whole file.
-pub data Invalid { line: Int?, problem: Problem }
-
-pub type Problem =
-  | bad_csv(csv.ErrorKind)
-  | joined_rows
-  | no_column(Text)
-  | headings_again
-  | stray_text(Text)
-  | blank(column: Text)
-  | several_names(column: Text)
-  | phrase_without_words(Text)
-  | ambiguous_phrase(Text)
-  | pattern_phrase(Text)
-  | ambiguous_type(Text)
-  | blank_type_name(Text)
-  | name_taken(name: Text, earlier_type: Text)
-  | two_types(id: Text, earlier_type: Text)
-  | no_date_columns(List<Text>)
-  | no_day
-  | unread_status(heading: Text)
-  | unread_date(heading: Text)
-  | bad_date(Text)
-  | ends_before_start(first: Date, last: Date)
-  | no_phrases
-  | too_many_phrases
-
-pub fn Problem.message(self) -> Text {
-  match self {
-    :bad_csv(kind) => "{kind.message()}"
-    :joined_rows => "a stray quote may have joined rows; if the cell is meant, put it on one line"
-    :no_column(column) => "there's no \"{column}\" column"
-    :headings_again => "the headings are repeated here, but a file has only one list"
-    :stray_text(typed) => "\"{typed}\" has no heading, so it wouldn't be checked"
-    :blank(column) => "\"{column}\" is blank"
-    :several_names(column) => "\"{column}\" takes one name, not a list"
-    :phrase_without_words(phrase) => "the phrase \"{phrase}\" has no words"
-    :ambiguous_phrase(phrase) =>
-      "\"{phrase}\" looks like a list; put ; between phrases, or a space between words"
-    :pattern_phrase(phrase) =>
-      "\"{phrase}\" looks like a pattern; list each form, with ; between them"
-    :ambiguous_type(permit_type) => "\"{permit_type}\" looks like a list; put ; between types"
-    :blank_type_name(permit_type) => "\"{permit_type}\" needs a name on each side of every ="
-    :name_taken(name, earlier_type) =>
-      "\"{name}\" is already a name of {earlier_type}, and one name can't stand for two types"
-    :two_types(id, earlier_type) =>
-      "permit {id} is already listed as {earlier_type}, and a permit has only one type"
-    :no_date_columns(columns) =>
-      "there's no \"{columns.join("\" or \"")}\" column, which --date needs"
-    :no_day => "the permits have dates, so give --date with the day to check them for"
-    :unread_status(heading) => "\"{heading}\" looks like the status column; head it \"status\", "
-      + "or if it holds something else, reword it"
-    :unread_date(heading) =>
-      "\"{heading}\" looks like a date column; head the dates \"valid from\" and \"valid until\" "
-        + "and give --date, or if it holds something else, reword it"
-    :bad_date(typed) => "\"{typed}\" isn't a real day written as YYYY-MM-DD"
-    :ends_before_start(first, last) => "the row ends on {last}, before it starts on {first}"
-    :no_phrases => "there are no hazard phrases, so every task would pass"
-    :too_many_phrases => "there are too many phrases to search for"
-  }
-}
 
 // What one row of the hazard table says.
 data Rule { listed: List<Hazard>, namings: List<Naming> }
@@ -78,21 +18,12 @@ data Rule { listed: List<Hazard>, namings: List<Naming> }
 // What all its rows say, before repeated phrases are merged.
 data Entries { listed: List<Hazard>, type_names: TypeNames }
 
-const list_separator: u8 = ';'
 const name_separator: u8 = '='
 
 const hazard_columns: List<Text> = ["phrase", "requires"]
 const task_columns: List<Text> = ["id", "crew", "shift", "description"]
 const permit_columns: List<Text> = ["id", "type", "crews", "shifts"]
 const date_columns: List<Text> = ["valid from", "valid until"]
-
-// True if the cell in this column has some names, and they're `listed`.
-spec fn has_names(row: Row, column: Str, listed: [Name]) -> Bool {
-  row.get(column) is some(typed)
-    and not listed.is_empty()
-    and listed.size == split_list(typed).size
-    and every at, item in split_list(typed) { Name.of(item) == listed[at] }
-}
 
 // True if `listed` has the first name of each of the row's types.
 spec fn has_own_names(row: Row, listed: [Name]) -> Bool {
@@ -125,10 +56,6 @@ spec fn are_names_in(item: Str, listed: [Name]) -> Bool {
   not listed.is_empty()
     and listed.size == split_names(item).size
     and every at, name in split_names(item) { Name.of(name) == listed[at] }
-}
-
-spec fn has_date(row: Row, column: Str, day: Date) -> Bool {
-  row.get(column) is some(typed) and Date.parse(names.trim(typed)) == day
 }
 
 spec fn is_task_of(row: Row, task: Task) -> Bool {
@@ -388,15 +315,6 @@ fn period_in(row: Row) -> Period? {
   Period { first, last }
 }
 
-fn open(text: Str, columns: [Text]) -> Sheet {
-  sheet = Sheet.of(text) catch e { fail damaged(e) }
-  for column in columns {
-    if not sheet.headings.has(column) { fail Invalid { line: none, problem: :no_column(column) } }
-  }
-
-  sheet
-}
-
 fn check_date_columns(sheet: Sheet, day: Date?) {
   absent = date_columns.filter(column => not sheet.headings.has(column))
   if day is none {
@@ -423,41 +341,6 @@ fn refuse_unread_columns(sheet: Sheet, day: Date?) {
   }
 }
 
-// This is called once the rows are read, since a problem in one of them is earlier in the file.
-fn refuse_damage(sheet: Sheet) {
-  if sheet.damage is some(damage) { fail damaged(damage) }
-}
-
-// Fails if the row shows that the headings don't describe the file.
-fn refuse_misplaced(row: Row, columns: [Text]) {
-  // The rows below it may have their columns in another order.
-  if row.spells_out(columns) { fail bad_row(row, :headings_again) }
-
-  // Such text is often the rest of the cell before it, which a comma split off.
-  if row.stray_text() is some(typed) { fail bad_row(row, :stray_text(unicode.trim(typed))) }
-}
-
-fn damaged(damage: Damage) -> Invalid {
-  match damage {
-    :bad_csv(error) => Invalid { line: error.line, problem: :bad_csv(error.kind) }
-    :joined_rows(line) => Invalid { line, problem: :joined_rows }
-  }
-}
-
-fn bad_row(row: Row, take problem: Problem) -> Invalid { Invalid { line: row.line, problem } }
-
-// Fails if the cell is blank.
-fn cell(row: Row, column: Str) -> Str {
-  typed = row.get(column) else panic("`open` checked the headings")
-  if is_blank(typed) { fail bad_row(row, :blank(column)) }
-  typed
-}
-
-// Returns the items of a list such as "day; night;", trimmed and without the blank ones.
-fn split_list(typed: Str) -> List<Str> {
-  typed.split(list_separator).filter(item => not is_blank(item)).map(item => unicode.trim(item))
-}
-
 // Returns the names in a type such as "Voltage >= 11 kV = HV", even the blank ones. The = of a <=
 // or a >= is part of a name.
 fn split_names(typed: Str) -> List<Str> {
@@ -470,33 +353,6 @@ fn split_names(typed: Str) -> List<Str> {
 
   listed.push(typed[start..])
   listed
-}
-
-// Fails if the cell has no items.
-fn items(row: Row, column: Str) -> List<Str> {
-  listed = split_list(cell(row, column))
-  if listed.is_empty() { fail bad_row(row, :blank(column)) }
-  listed
-}
-
-fn name_list(row: Row, column: Str) -> List<Name> {
-  claim if succeeds { has_names(row, column, result) }
-
-  items(row, column).map(item => Name.of(item) else panic("an item isn't blank"))
-}
-
-fn one_name(row: Row, column: Str) -> Name {
-  claim if succeeds { has_names(row, column, [result]) }
-
-  [only] = name_list(row, column) else fail bad_row(row, :several_names(column))
-  only
-}
-
-fn date(row: Row, column: Str) -> Date {
-  claim if succeeds { has_date(row, column, result) }
-
-  typed = names.trim(cell(row, column))
-  Date.parse(typed) else fail bad_row(row, :bad_date(typed))
 }
 
 // Returns each type's names, with its own name first.
@@ -534,33 +390,4 @@ fn phrase(row: Row, typed: Str) -> Phrase {
   }
 
   Phrase.of(typed) else fail bad_row(row, :phrase_without_words(typed))
-}
-
-// The normal form turns full-width and Greek marks into their plain forms.
-fn looks_like_list(typed: Str) -> Bool {
-  unicode.nfkd(typed).chars.any(c => is_comma_or_semicolon(c) or is_line_break(c))
-}
-
-// All the punctuation that Unicode calls a comma or a semicolon, in its normal form.
-fn is_comma_or_semicolon(c: Char) -> Bool {
-  c is ',' | ';' | '\u{3001}' | '\u{60c}' | '\u{61b}'  // plain, ideographic, Arabic
-    or c is '\u{55d}' | '\u{7f8}' | '\u{1363}' | '\u{1364}'      // Armenian, N'Ko, Ethiopic
-    or c is '\u{1802}' | '\u{1808}' | '\u{a4fe}' | '\u{a60d}'    // Mongolian, Lisu, Vai
-    or c is '\u{a6f5}' | '\u{a6f6}' | '\u{1144d}' | '\u{1145a}'  // Bamum, Newa
-    or c is '\u{16e97}' | '\u{1da87}' | '\u{1da89}'              // Medefaidrin, SignWriting
-    or c is '\u{204f}' | '\u{2e41}' | '\u{2e32}' | '\u{2e35}'    // reversed, turned
-    or c is '\u{2e34}' | '\u{2e49}' | '\u{2e4c}'                 // raised, stacked, medieval
-}
-
-fn is_line_break(c: Char) -> Bool { c is '\n'..='\r' | '\u{85}' | '\u{2028}' | '\u{2029}' }
-
-// Only the plain and full-width forms count, so "Cr⁶⁺" is still a phrase.
-fn is_joining_sign(c: Char) -> Bool {
-  c is '/' | '\\' | '&' | '+' | '|' | '\t'
-    or c is '\u{ff0f}' | '\u{ff3c}' | '\u{ff06}' | '\u{ff0b}' | '\u{ff5c}'
-}
-
-fn is_pattern_mark(c: Char) -> Bool {
-  c is '*' | '?' | '=' | '(' | ')'
-    or c is '\u{ff0a}' | '\u{ff1f}' | '\u{ff1d}' | '\u{ff08}' | '\u{ff09}'  // full-width
 }

@@ -1,3 +1,6 @@
+import csv
+import ./input/problems { Problem }
+import ./names { is_blank }
 import ./helpers {
   dated, day, hazard, hazard_headings, name, permit, permit_headings, task_headings,
 }

@@ -5,6 +5,7 @@ import system
 import time { Date }
 import ./cross_check { Assessment }
 import ./input
+import ./input/problems { Invalid, Problem }
 import ./report
 
 // Checks that each of the day's tasks has the permits that its hazard phrases require. In a cell,
@@ -35,11 +36,11 @@ data Findings { day: Date?, assessments: List<Assessment> }
 fn read_day(option: Str?) -> Date? {
   typed = try option
   day = Date.parse(typed)
-    else fail BadInput { message: "--date: {input.Problem.bad_date(typed).message()}" }
+    else fail BadInput { message: "--date: {Problem.bad_date(typed).message()}" }
   day
 }
 
-fn load<T: Owned>(file: cli.File, parse: fn(Str) -> T fails input.Invalid) -> T {
+fn load<T: Owned>(file: cli.File, parse: fn(Str) -> T fails Invalid) -> T {
   text = io.read_text(file.path()) catch e { fail BadInput { message: "{e.unquoted()}" } }
   parse(text) catch e {
     place = if e.line is some(line) { "{file.text()}, line {line}" } else { "{file.text()}" }

@@ -1,7 +1,7 @@
 // Splits CSV text into its headings and rows.
 import csv
 import system
-import ./names
+import ../names
 
 // `line` is the line of the file on which the row starts.
 pub data Row { line: Size, headings: Frozen<List<Text>>, cells: List<Text> }
