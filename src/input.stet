@@ -1,62 +1,17 @@
-// Reads the three CSV files.
+// Reads the tasks and the permits.
 import time { Date }
 import unicode
 import ./cross_check { Task }
-import ./hazards { Hazard, Phrase }
-import ./input/cells { cell, date, has_date, has_names, items, name_list, one_name, split_list }
+import ./input/cells { cell, date, has_date, has_names, name_list, one_name }
 import ./input/layout { open, refuse_damage, refuse_misplaced }
-import ./input/marks { is_joining_sign, is_pattern_mark, looks_like_list }
 import ./input/problems { Invalid, bad_row }
 import ./input/sheet { Row, Sheet, has_no_joined_rows }
-import ./names { Name }
+import ./names
 import ./permits { Period, Permit, Register }
-import ./type_names { Naming, TypeNames }
 
-// What one row of the hazard table says.
-data Rule { listed: List<Hazard>, namings: List<Naming> }
-
-// What all its rows say, before repeated phrases are merged.
-data Entries { listed: List<Hazard>, type_names: TypeNames }
-
-const name_separator: u8 = '='
-
-const hazard_columns: List<Text> = ["phrase", "requires"]
 const task_columns: List<Text> = ["id", "crew", "shift", "description"]
 const permit_columns: List<Text> = ["id", "type", "crews", "shifts"]
 const date_columns: List<Text> = ["valid from", "valid until"]
-
-// True if `listed` has the first name of each of the row's types.
-spec fn has_own_names(row: Row, listed: [Name]) -> Bool {
-  row.get("requires") is some(typed)
-    and not listed.is_empty()
-    and listed.size == split_list(typed).size
-    and every at, item in split_list(typed) { Name.of(split_names(item)[0]) == listed[at] }
-}
-
-// True if these pair each name in the row's types with that type's first name.
-spec fn has_namings(row: Row, namings: [Naming]) -> Bool {
-  row.get("requires") is some(typed)
-    and (every item in split_list(typed) {
-      every name in split_names(item) {
-        any naming in namings { is_naming_of(item, name, naming) }
-      }
-    })
-    and every naming in namings {
-      any item in split_list(typed) {
-        any name in split_names(item) { is_naming_of(item, name, naming) }
-      }
-    }
-}
-
-spec fn is_naming_of(item: Str, name: Str, naming: Naming) -> Bool {
-  Name.of(name) == naming.name and Name.of(split_names(item)[0]) == naming.own_name
-}
-
-spec fn are_names_in(item: Str, listed: [Name]) -> Bool {
-  not listed.is_empty()
-    and listed.size == split_names(item).size
-    and every at, name in split_names(item) { Name.of(name) == listed[at] }
-}
 
 spec fn is_task_of(row: Row, task: Task) -> Bool {
   has_names(row, "id", [task.id])
@@ -83,87 +38,12 @@ spec fn is_permit_of(row: Row, permit: Permit) -> Bool {
     }
 }
 
-// True if none of the row's phrases has a mark that its writer would expect to match other words.
-spec fn has_no_patterns(row: Row) -> Bool {
-  row.get("phrase") is some(typed) and every item in split_list(typed) { is_literal(item) }
-}
-
-spec fn is_literal(typed: Str) -> Bool {
-  typed.chars.all(c => c is not '*' | '?' | '=' | '(' | ')' | '＊' | '？' | '＝' | '（' | '）')
-}
-
 // True unless the headings suggest statuses or dates that wouldn't be checked.
 spec fn leaves_nothing_unread(headings: [Text], day: Date?) -> Bool {
   every heading in headings {
     (if heading.contains("status") or heading == "state" { headings.has("status") })
       and if heading.contains("valid") or heading.contains("expir") { day is not none }
   }
-}
-
-pub fn read_hazards(text: Str) -> hazards.Table {
-  claim if succeeds {
-    read_entries(text) returns entries
-      and hazards.is_merged_from(result.hazards, entries.listed)
-      and identical(result.type_names, entries.type_names)
-  }
-
-  Entries { listed, type_names } = read_entries(text)
-  if listed.is_empty() { fail Invalid { line: none, problem: :no_phrases } }
-  hazards.Table.of(listed, type_names) else fail Invalid { line: none, problem: :too_many_phrases }
-}
-
-fn read_entries(text: Str) -> Entries {
-  // Unless the file is refused, the entries are those of all its rows, and no others.
-  claim if succeeds {
-    Sheet.of(text).is_all_of(text)
-      and (every row in Sheet.of(text).rows {
-        rule_in(row) returns rule and every entry in rule.listed { result.listed.has(entry) }
-      })
-      and every entry in result.listed {
-        any row in Sheet.of(text).rows { rule_in(row) returns rule and rule.listed.has(entry) }
-      }
-  }
-
-  // Every name in every row stands for that row's type, and no other name stands for any.
-  claim if succeeds {
-    (every row in Sheet.of(text).rows {
-      rule_in(row) returns rule and every naming in rule.namings { result.type_names.has(naming) }
-    })
-      and every key, _ in result.type_names.own_names {
-        any row in Sheet.of(text).rows {
-          rule_in(row) returns rule and any naming in rule.namings { naming.name.key == key }
-        }
-      }
-  }
-
-  claim if succeeds {
-    every row in Sheet.of(text).rows { row.has_no_stray_text() }
-  }
-
-  claim if succeeds {
-    every row in Sheet.of(text).rows { has_no_patterns(row) }
-  }
-
-  claim if succeeds { has_no_joined_rows(text) }
-
-  sheet = open(text, hazard_columns)
-  var entries = Entries { listed: [], type_names: TypeNames.new() }
-  for at, row in sheet.rows {
-    invariant every done in sheet.rows[..at] {
-      rule_in(done) returns rule and every entry in rule.listed { entries.listed.has(entry) }
-    }
-
-    invariant every entry in entries.listed {
-      any done in sheet.rows[..at] { rule_in(done) returns rule and rule.listed.has(entry) }
-    }
-
-    Rule { listed, namings } = rule_in(row)
-    entries.listed.append(listed)
-    add_names(row, namings, edit entries.type_names)
-  }
-
-  refuse_damage(sheet)
-  entries
 }
 
 pub fn read_tasks(text: Str) -> List<Task> {
@@ -227,60 +107,6 @@ pub fn read_permits(text: Str, day: Date? = none) -> Register {
   register
 }
 
-fn rule_in(row: Row) -> Rule {
-  // Each of the row's phrases gets all of its types.
-  claim if succeeds {
-    row.get("phrase") is some(typed)
-      and not result.listed.is_empty()
-      and result.listed.size == split_list(typed).size
-      and every at, item in split_list(typed) {
-        Phrase.of(item) == result.listed[at].phrase
-          and has_own_names(row, result.listed[at].permit_types)
-      }
-  }
-
-  claim if succeeds { has_namings(row, result.namings) }
-  claim if succeeds { row.has_no_stray_text() and has_no_patterns(row) }
-
-  refuse_misplaced(row, hazard_columns)
-  required = required_types(row)
-  permit_types = required.map(named => named[0])
-  Rule {
-    listed: items(row, "phrase").map(typed => Hazard { phrase: phrase(row, typed), permit_types }),
-    namings: namings_of(required),
-  }
-}
-
-// An own name has a naming too, so that it can't be given to another type.
-fn namings_of(required: [List<Name>]) -> List<Naming> {
-  claim every named in required {
-    every name in named { result.has(Naming { name, own_name: named[0] }) }
-  }
-
-  claim every naming in result {
-    any named in required { named.has(naming.name) and naming.own_name == named[0] }
-  }
-
-  required.flat_map(named => named.map(name => Naming { name, own_name: named[0] }))
-}
-
-fn add_names(row: Row, namings: [Naming], edit known: TypeNames) {
-  claim if succeeds {
-    every naming in namings { known.has(naming) }
-  }
-
-  claim every key, own_name in old known.own_names { known.own_names.get(key) == own_name }
-  claim every key, _ in known.own_names {
-    (old known.own_names).has(key) or any naming in namings { naming.name.key == key }
-  }
-
-  for naming in namings {
-    known.add(naming) catch e {
-      fail bad_row(row, :name_taken(naming.name.text, e.earlier_type.text))
-    }
-  }
-}
-
 fn task_in(row: Row) -> Task {
   claim if succeeds { is_task_of(row, result) and row.has_no_stray_text() }
 
@@ -339,55 +165,4 @@ fn refuse_unread_columns(sheet: Sheet, day: Date?) {
       fail Invalid { line: none, problem: :unread_date(shown) }
     }
   }
-}
-
-// Returns the names in a type such as "Voltage >= 11 kV = HV", even the blank ones. The = of a <=
-// or a >= is part of a name.
-fn split_names(typed: Str) -> List<Str> {
-  var listed = List<Str>(), start = 0
-  for at, byte in typed.bytes {
-    if byte != name_separator or (at > 0 and typed[at - 1] is '<' | '>') { continue }
-    listed.push(typed[start..at])
-    start = at + 1
-  }
-
-  listed.push(typed[start..])
-  listed
-}
-
-// Returns each type's names, with its own name first.
-fn required_types(row: Row) -> List<List<Name>> {
-  claim if succeeds {
-    row.get("requires") is some(typed)
-      and not result.is_empty()
-      and result.size == split_list(typed).size
-      and every at, item in split_list(typed) { are_names_in(item, result[at]) }
-  }
-
-  // As one type, "Entry, Gas" would be covered by a single permit that's written the same way.
-  for typed in items(row, "requires") {
-    if looks_like_list(names.trim(typed)) { fail bad_row(row, :ambiguous_type(typed)) }
-  }
-
-  items(row, "requires").map(typed => names_of_type(row, typed))
-}
-
-fn names_of_type(row: Row, typed: Str) -> List<Name> {
-  claim if succeeds { are_names_in(typed, result) }
-
-  split_names(typed).map(name => Name.of(name) else fail bad_row(row, :blank_type_name(typed)))
-}
-
-fn phrase(row: Row, typed: Str) -> Phrase {
-  claim if succeeds { Phrase.of(typed) == result and is_literal(typed) }
-
-  // The search drops these marks, so "weld*" would silently miss "welding".
-  if typed.chars.any(is_pattern_mark) { fail bad_row(row, :pattern_phrase(typed)) }
-
-  // As one phrase, "welding, grinding" would silently miss a task that has either word alone.
-  if looks_like_list(typed) or names.trim(typed).chars.any(is_joining_sign) {
-    fail bad_row(row, :ambiguous_phrase(typed))
-  }
-
-  Phrase.of(typed) else fail bad_row(row, :phrase_without_words(typed))
 }

@@ -5,6 +5,7 @@ import system
 import time { Date }
 import ./cross_check { Assessment }
 import ./input
+import ./input/hazard_file { read_hazards }
 import ./input/problems { Invalid, Problem }
 import ./report
 
@@ -66,7 +67,7 @@ fn assess_files(options: Options) -> Findings {
           hazards_path == options.hazards.path()
             and tasks_path == options.tasks.path()
             and permits_path == options.permits.path()
-            and input.read_hazards(hazards_text) returns hazard_table
+            and read_hazards(hazards_text) returns hazard_table
             and input.read_tasks(tasks_text) returns tasks
             and input.read_permits(permits_text, result.day) returns register
             and result.assessments == cross_check.assess_day(tasks, hazard_table, register)
@@ -76,7 +77,7 @@ fn assess_files(options: Options) -> Findings {
   }
 
   day = read_day(options.date)
-  hazard_table = load(options.hazards, input.read_hazards)
+  hazard_table = load(options.hazards, read_hazards)
   tasks = load(options.tasks, input.read_tasks)
   register = load(options.permits, text => input.read_permits(text, day))
   Findings { day, assessments: cross_check.assess_day(tasks, hazard_table, register) }
