@@ -4,9 +4,10 @@ import io
 import system
 import time { Date }
 import ./cross_check { Assessment }
-import ./input
 import ./input/hazard_file { read_hazards }
+import ./input/permit_file { read_permits }
 import ./input/problems { Invalid, Problem }
+import ./input/task_file { read_tasks }
 import ./report
 
 // Checks that each of the day's tasks has the permits that its hazard phrases require. In a cell,
@@ -68,8 +69,8 @@ fn assess_files(options: Options) -> Findings {
             and tasks_path == options.tasks.path()
             and permits_path == options.permits.path()
             and read_hazards(hazards_text) returns hazard_table
-            and input.read_tasks(tasks_text) returns tasks
-            and input.read_permits(permits_text, result.day) returns register
+            and read_tasks(tasks_text) returns tasks
+            and read_permits(permits_text, result.day) returns register
             and result.assessments == cross_check.assess_day(tasks, hazard_table, register)
         }
       }
@@ -78,8 +79,8 @@ fn assess_files(options: Options) -> Findings {
 
   day = read_day(options.date)
   hazard_table = load(options.hazards, read_hazards)
-  tasks = load(options.tasks, input.read_tasks)
-  register = load(options.permits, text => input.read_permits(text, day))
+  tasks = load(options.tasks, read_tasks)
+  register = load(options.permits, text => read_permits(text, day))
   Findings { day, assessments: cross_check.assess_day(tasks, hazard_table, register) }
 }
 

@@ -1,8 +1,9 @@
 import unicode
 import ../cross_check { Task }
 import ../helpers { hazard, hazard_headings, name, permit, permit_headings, task_headings }
-import ../input { permit_problem, read_permits, read_tasks, task_problem }
+import ./permit_file { permit_problem, read_permits }
 import ./problems { Problem, problem_in }
+import ./task_file { read_tasks, task_problem }
 
 pub fn hazard_problem(rows: Str) -> (Int?, Problem)? {
   problem_in(() => { _ = read_hazards("{hazard_headings}{rows}") })
