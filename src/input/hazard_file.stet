@@ -1,7 +1,7 @@
 // Reads the hazard table.
 import ../hazards { Hazard, Phrase }
 import ../names { Name }
-import ../type_names { Naming, TypeNames }
+import ../type_names { PermitType, TypeNames }
 import ./cells { items, split_list }
 import ./layout { open, refuse_damage, refuse_misplaced }
 import ./marks { is_joining_sign, is_pattern_mark, looks_like_list }
@@ -12,7 +12,7 @@ const hazard_columns: List<Text> = ["phrase", "requires"]
 const name_separator: u8 = '='
 
 // What one row of the hazard table says.
-data Rule { listed: List<Hazard>, namings: List<Naming> }
+data Rule { listed: List<Hazard>, types: List<PermitType> }
 
 // What all its rows say, before repeated phrases are merged.
 data Entries { listed: List<Hazard>, type_names: TypeNames }
@@ -44,11 +44,11 @@ fn read_entries(text: Str) -> Entries {
   // Every name in every row stands for that row's type, and no other name stands for any.
   claim if succeeds {
     (every row in Sheet.of(text).rows {
-      rule_in(row) returns rule and every naming in rule.namings { result.type_names.has(naming) }
+      rule_in(row) returns rule and every named in rule.types { result.type_names.has(named) }
     })
       and every key, _ in result.type_names.own_names {
         any row in Sheet.of(text).rows {
-          rule_in(row) returns rule and any naming in rule.namings { naming.name.key == key }
+          rule_in(row) returns rule and any named in rule.types { named.has_key(key) }
         }
       }
   }
@@ -74,28 +74,28 @@ fn read_entries(text: Str) -> Entries {
       any done in sheet.rows[..at] { rule_in(done) returns rule and rule.listed.has(entry) }
     }
 
-    Rule { listed, namings } = rule_in(row)
+    Rule { listed, types } = rule_in(row)
     entries.listed.append(listed)
-    add_names(row, namings, edit entries.type_names)
+    add_types(row, types, edit entries.type_names)
   }
 
   refuse_damage(sheet)
   entries
 }
 
-fn add_names(row: Row, namings: [Naming], edit known: TypeNames) {
+fn add_types(row: Row, types: [PermitType], edit known: TypeNames) {
   claim if succeeds {
-    every naming in namings { known.has(naming) }
+    every named in types { known.has(named) }
   }
 
   claim every key, own_name in old known.own_names { known.own_names.get(key) == own_name }
   claim every key, _ in known.own_names {
-    (old known.own_names).has(key) or any naming in namings { naming.name.key == key }
+    (old known.own_names).has(key) or any named in types { named.has_key(key) }
   }
 
-  for naming in namings {
-    known.add(naming) catch e {
-      fail bad_row(row, :name_taken(naming.name.text, e.earlier_type.text))
+  for named in types {
+    known.add(named) catch e {
+      fail bad_row(row, :name_taken(e.name.text, e.earlier_type.text))
     }
   }
 }
@@ -112,15 +112,15 @@ fn rule_in(row: Row) -> Rule {
       }
   }
 
-  claim if succeeds { has_namings(row, result.namings) }
+  claim if succeeds { has_types(row, result.types) }
   claim if succeeds { row.has_no_stray_text() and has_no_patterns(row) }
 
   refuse_misplaced(row, hazard_columns)
-  required = required_types(row)
-  permit_types = required.map(named => named[0])
+  types = types_in(row)
+  permit_types = types.map(named => named.own_name)
   Rule {
     listed: items(row, "phrase").map(typed => Hazard { phrase: phrase(row, typed), permit_types }),
-    namings: namings_of(required),
+    types,
   }
 }
 
@@ -132,65 +132,40 @@ spec fn has_own_names(row: Row, listed: [Name]) -> Bool {
     and every at, item in split_list(typed) { Name.of(split_names(item)[0]) == listed[at] }
 }
 
-// True if these pair each name in the row's types with that type's first name.
-spec fn has_namings(row: Row, namings: [Naming]) -> Bool {
-  row.get("requires") is some(typed)
-    and (every item in split_list(typed) {
-      every name in split_names(item) {
-        any naming in namings { is_naming_of(item, name, naming) }
-      }
-    })
-    and every naming in namings {
-      any item in split_list(typed) {
-        any name in split_names(item) { is_naming_of(item, name, naming) }
-      }
-    }
-}
+fn types_in(row: Row) -> List<PermitType> {
+  claim if succeeds { has_types(row, result) }
 
-spec fn is_naming_of(item: Str, name: Str, naming: Naming) -> Bool {
-  Name.of(name) == naming.name and Name.of(split_names(item)[0]) == naming.own_name
-}
-
-// An own name has a naming too, so that it can't be given to another type.
-fn namings_of(required: [List<Name>]) -> List<Naming> {
-  claim every named in required {
-    every name in named { result.has(Naming { name, own_name: named[0] }) }
-  }
-
-  claim every naming in result {
-    any named in required { named.has(naming.name) and naming.own_name == named[0] }
-  }
-
-  required.flat_map(named => named.map(name => Naming { name, own_name: named[0] }))
-}
-
-// Returns each type's names, with its own name first.
-fn required_types(row: Row) -> List<List<Name>> {
-  claim if succeeds {
-    row.get("requires") is some(typed)
-      and not result.is_empty()
-      and result.size == split_list(typed).size
-      and every at, item in split_list(typed) { are_names_in(item, result[at]) }
-  }
-
-  // As one type, "Entry, Gas" would be covered by a single permit that's written the same way.
-  for typed in items(row, "requires") {
+  // A list anywhere in the cell is reported before a blank name.
+  listed = items(row, "requires")
+  for typed in listed {
+    // As one type, "Entry, Gas" would be covered by a single permit that's written the same way.
     if looks_like_list(names.trim(typed)) { fail bad_row(row, :ambiguous_type(typed)) }
   }
 
-  items(row, "requires").map(typed => names_of_type(row, typed))
+  listed.map(typed => permit_type(row, typed))
 }
 
-fn names_of_type(row: Row, typed: Str) -> List<Name> {
-  claim if succeeds { are_names_in(typed, result) }
-
-  split_names(typed).map(name => Name.of(name) else fail bad_row(row, :blank_type_name(typed)))
+// True if these are the row's types, in order, each with all of its names.
+spec fn has_types(row: Row, types: [PermitType]) -> Bool {
+  row.get("requires") is some(typed)
+    and not types.is_empty()
+    and types.size == split_list(typed).size
+    and every at, item in split_list(typed) { is_type_of(item, types[at]) }
 }
 
-spec fn are_names_in(item: Str, listed: [Name]) -> Bool {
-  not listed.is_empty()
-    and listed.size == split_names(item).size
-    and every at, name in split_names(item) { Name.of(name) == listed[at] }
+fn permit_type(row: Row, typed: Str) -> PermitType {
+  claim if succeeds { is_type_of(typed, result) }
+
+  var listed =
+    split_names(typed).map(name => Name.of(name) else fail bad_row(row, :blank_type_name(typed)))
+  own_name = listed.remove(0)
+  PermitType { own_name, other_names: listed }
+}
+
+spec fn is_type_of(item: Str, named: PermitType) -> Bool {
+  split_names(item).size == 1 + named.other_names.size
+    and Name.of(split_names(item)[0]) == named.own_name
+    and every at, name in named.other_names { Name.of(split_names(item)[1 + at]) == name }
 }
 
 // Returns the names in a type such as "Voltage >= 11 kV = HV", even the blank ones. The = of a <=
