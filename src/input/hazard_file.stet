@@ -4,7 +4,7 @@ import ../names { Name }
 import ../type_names { PermitType, TypeNames }
 import ./cells { items, split_list }
 import ./layout { open, refuse_damage, refuse_misplaced }
-import ./marks { is_joining_sign, is_pattern_mark, looks_like_list }
+import ./marks
 import ./problems { Invalid, bad_row }
 import ./sheet { Row, Sheet, has_no_joined_rows }
 
@@ -138,8 +138,7 @@ fn types_in(row: Row) -> List<PermitType> {
   // A list anywhere in the cell is reported before a blank name.
   listed = items(row, "requires")
   for typed in listed {
-    // As one type, "Entry, Gas" would be covered by a single permit that's written the same way.
-    if looks_like_list(names.trim(typed)) { fail bad_row(row, :ambiguous_type(typed)) }
+    if marks.looks_like_several_types(typed) { fail bad_row(row, :several_types(typed)) }
   }
 
   listed.map(typed => permit_type(row, typed))
@@ -185,14 +184,8 @@ fn split_names(typed: Str) -> List<Str> {
 fn phrase(row: Row, typed: Str) -> Phrase {
   claim if succeeds { Phrase.of(typed) == result and is_literal(typed) }
 
-  // The search drops these marks, so "weld*" would silently miss "welding".
-  if typed.chars.any(is_pattern_mark) { fail bad_row(row, :pattern_phrase(typed)) }
-
-  // As one phrase, "welding, grinding" would silently miss a task that has either word alone.
-  if looks_like_list(typed) or names.trim(typed).chars.any(is_joining_sign) {
-    fail bad_row(row, :ambiguous_phrase(typed))
-  }
-
+  if marks.looks_like_pattern(typed) { fail bad_row(row, :pattern_phrase(typed)) }
+  if marks.looks_like_several_phrases(typed) { fail bad_row(row, :several_phrases(typed)) }
   Phrase.of(typed) else fail bad_row(row, :phrase_without_words(typed))
 }
 

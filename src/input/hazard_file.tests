@@ -20,12 +20,12 @@ test "a hazard table that would let tasks through is refused" {
   expect hazard_problem(each("weld,", "weld, ; ")) == (2, :blank("requires"))
   expect hazard_problem(",Hot") == (2, :blank("phrase"))
   expect hazard_problem("weld; --,Hot") == (2, :phrase_without_words("--"))
-  expect hazard_problem("\"weld, grind\",Hot") == (2, :ambiguous_phrase("weld, grind"))
-  expect hazard_problem("\"weld\ngrind\",Hot") == (2, :ambiguous_phrase("weld\ngrind"))
+  expect hazard_problem("\"weld, grind\",Hot") == (2, :several_phrases("weld, grind"))
+  expect hazard_problem("\"weld\ngrind\",Hot") == (2, :several_phrases("weld\ngrind"))
 }
 
 test "in one row, a listed type is reported first, then a blank name, a phrase and a taken name" {
-  expect hazard_problem("weld*,\"Hot =; Entry, Gas\"") == (2, :ambiguous_type("Entry, Gas"))
+  expect hazard_problem("weld*,\"Hot =; Entry, Gas\"") == (2, :several_types("Entry, Gas"))
   expect hazard_problem("weld*,A = X; B = X; Hot =") == (2, :blank_type_name("Hot ="))
   expect hazard_problem("weld*,A = X; B = X") == (2, :pattern_phrase("weld*"))
 }
@@ -34,18 +34,18 @@ test "in one row, a listed type is reported first, then a blank name, a phrase a
 
 test "a list of phrases isn't taken for one phrase, whichever line break it has" {
   typed = "weld{each("\r", "\r\n", "\u{b}", "\u{c}", "\u{85}", "\u{2028}", "\u{2029}")}grind"
-  expect hazard_problem("\"{typed}\",Hot") == (2, :ambiguous_phrase(typed))
+  expect hazard_problem("\"{typed}\",Hot") == (2, :several_phrases(typed))
 }
 
 test "a list of phrases isn't taken for one phrase, whichever comma or semicolon it has" {
   typed = "weld{each("，", "、", "､", "،", "；", "؛", "\u{37e}")}grind"
-  expect hazard_problem("{typed},Hot") == (2, :ambiguous_phrase(typed))
+  expect hazard_problem("{typed},Hot") == (2, :several_phrases(typed))
 }
 
 test "a list isn't taken for one item when its comma is Ethiopic or Armenian" {
   typed = "Entry{each("፣", "፤", "՝")} Gas"
-  expect hazard_problem("tank,{typed}") == (2, :ambiguous_type(typed))
-  expect hazard_problem("{typed},Hot") == (2, :ambiguous_phrase(typed))
+  expect hazard_problem("tank,{typed}") == (2, :several_types(typed))
+  expect hazard_problem("{typed},Hot") == (2, :several_phrases(typed))
 }
 
 const line_breaks = "\n\u{b}\u{c}\r\u{85}\u{2028}\u{2029}"
@@ -103,7 +103,7 @@ test "a pattern's mark counts anywhere in a phrase, but in no other cell" {
 
 test "a sign counts at either end of a phrase, but a tab has to be inside it" {
   typed = each("weld/", "& grind")
-  expect hazard_problem("{typed},Hot") == (2, :ambiguous_phrase(typed))
+  expect hazard_problem("{typed},Hot") == (2, :several_phrases(typed))
   expect hazard_problem("\tweld\t;{each("", "\u{200b}")}\tgrind,Hot") is none
 }
 
@@ -116,7 +116,7 @@ test "a line break beside a ; only pads a required type" {
 
 test "a line break behind an invisible character doesn't pad a phrase" {
   typed = "\u{200b}\nweld"
-  expect hazard_problem("\"{typed}\",Hot") == (2, :ambiguous_phrase(typed))
+  expect hazard_problem("\"{typed}\",Hot") == (2, :several_phrases(typed))
 }
 
 // A type's other names.
@@ -137,7 +137,7 @@ test "a name can't be blank on either side of an =" {
 test "a comma or a line break among a type's names is refused, even beside an =" {
   mark = each(",", "、", "\n", "\u{2028}")
   typed = each("Hot = HW{mark}Fire", "Hot{mark}= HW", "Hot ={mark}HW")
-  expect hazard_problem("weld,\"{typed}\"") == (2, :ambiguous_type(typed))
+  expect hazard_problem("weld,\"{typed}\"") == (2, :several_types(typed))
 }
 
 test "a type's names may be repeated, even its own" {

@@ -1,8 +1,22 @@
 // The marks which show that a phrase or a required type was meant as several things.
 import unicode
+import ../names
+
+// As one type, "Entry, Gas" would be covered by a single permit that's written the same way. A sign
+// doesn't count, since "Lockout/Tagout" is one type.
+pub fn looks_like_several_types(typed: Str) -> Bool { has_list_punctuation(names.trim(typed)) }
+
+// As one phrase, "welding, grinding" or "welding/grinding" would silently miss a task that has
+// either word alone.
+pub fn looks_like_several_phrases(typed: Str) -> Bool {
+  has_list_punctuation(typed) or names.trim(typed).chars.any(is_joining_sign)
+}
+
+// The search drops a pattern's marks, so "weld*" would silently miss "welding".
+pub fn looks_like_pattern(typed: Str) -> Bool { typed.chars.any(is_pattern_mark) }
 
 // The normal form turns full-width and Greek marks into their plain forms.
-pub fn looks_like_list(typed: Str) -> Bool {
+fn has_list_punctuation(typed: Str) -> Bool {
   unicode.nfkd(typed).chars.any(c => is_comma_or_semicolon(c) or is_line_break(c))
 }
 
@@ -20,12 +34,12 @@ fn is_comma_or_semicolon(c: Char) -> Bool {
 fn is_line_break(c: Char) -> Bool { c is '\n'..='\r' | '\u{85}' | '\u{2028}' | '\u{2029}' }
 
 // Only the plain and full-width forms count, so "Cr⁶⁺" is still a phrase.
-pub fn is_joining_sign(c: Char) -> Bool {
+fn is_joining_sign(c: Char) -> Bool {
   c is '/' | '\\' | '&' | '+' | '|' | '\t'
     or c is '\u{ff0f}' | '\u{ff3c}' | '\u{ff06}' | '\u{ff0b}' | '\u{ff5c}'
 }
 
-pub fn is_pattern_mark(c: Char) -> Bool {
+fn is_pattern_mark(c: Char) -> Bool {
   c is '*' | '?' | '=' | '(' | ')'
     or c is '\u{ff0a}' | '\u{ff1f}' | '\u{ff1d}' | '\u{ff08}' | '\u{ff09}'  // full-width
 }

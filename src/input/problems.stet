@@ -16,9 +16,9 @@ pub type Problem =
   | blank(column: Text)
   | several_names(column: Text)
   | phrase_without_words(Text)
-  | ambiguous_phrase(Text)
+  | several_phrases(Text)
   | pattern_phrase(Text)
-  | ambiguous_type(Text)
+  | several_types(Text)
   | blank_type_name(Text)
   | name_taken(name: Text, earlier_type: Text)
   | two_types(id: Text, earlier_type: Text)
@@ -41,11 +41,11 @@ pub fn Problem.message(self) -> Text {
     :blank(column) => "\"{column}\" is blank"
     :several_names(column) => "\"{column}\" takes one name, not a list"
     :phrase_without_words(phrase) => "the phrase \"{phrase}\" has no words"
-    :ambiguous_phrase(phrase) =>
+    :several_phrases(phrase) =>
       "\"{phrase}\" looks like a list; put ; between phrases, or a space between words"
     :pattern_phrase(phrase) =>
       "\"{phrase}\" looks like a pattern; list each form, with ; between them"
-    :ambiguous_type(permit_type) => "\"{permit_type}\" looks like a list; put ; between types"
+    :several_types(permit_type) => "\"{permit_type}\" looks like a list; put ; between types"
     :blank_type_name(permit_type) => "\"{permit_type}\" needs a name on each side of every ="
     :name_taken(name, earlier_type) =>
       "\"{name}\" is already a name of {earlier_type}, and one name can't stand for two types"
