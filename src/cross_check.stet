@@ -2,16 +2,20 @@
 import time
 import ./hazards { Hazard }
 import ./names { Name }
-import ./permits { Lapse, Permit, Register }
+import ./permits { Lapse, PermitRow, Register }
 import ./type_names { TypeNames }
 
 pub data Task { id: Name, crew: Name, shift: Name, description: Text }
 
-// A permit type that a task needs, with all the permits of that type that cover the task. If there
-// are none, `not_in_force` has the entries that would have but for their status or dates.
-pub data Requirement { permit_type: Name, covered_by: List<Permit>, not_in_force: List<Lapsed> }
+// A permit type that a task needs, with all the rows of that type that cover the task. If there are
+// none, `not_in_force` has the rows that would have but for their status or dates.
+pub data Requirement {
+  permit_type: Name,
+  covered_by: List<PermitRow>,
+  not_in_force: List<LapsedRow>,
+}
 
-pub data Lapsed { id: Name, lapse: Lapse, days_away: Int }
+pub data LapsedRow { id: Name, lapse: Lapse, days_away: Int }
 
 pub data Assessment { task: Task, found: List<Hazard>, requirements: List<Requirement> }
 
@@ -20,18 +24,18 @@ pub fn Requirement.is_missing(self) -> Bool { @covered_by.is_empty() }
 pub fn Assessment.passes(self) -> Bool { not @requirements.any(needed => needed.is_missing()) }
 
 // The spec's rule, written apart from the code that it checks.
-spec fn authorizes(permit: Permit, permit_type: Name, task: Task, register: Register) -> Bool {
-  register.has_in_force(permit) and is_for(permit, permit_type, task)
+spec fn authorizes(row: PermitRow, permit_type: Name, task: Task, register: Register) -> Bool {
+  register.has_in_force(row) and is_for(row, permit_type, task)
 }
 
-spec fn is_for(permit: Permit, permit_type: Name, task: Task) -> Bool {
-  permit.permit_type.key == permit_type.key
-    and (any crew in permit.crews { crew.key == task.crew.key })
-    and (any shift in permit.shifts { shift.key == task.shift.key })
+spec fn is_for(row: PermitRow, permit_type: Name, task: Task) -> Bool {
+  row.permit_type.key == permit_type.key
+    and (any crew in row.crews { crew.key == task.crew.key })
+    and (any shift in row.shifts { shift.key == task.shift.key })
 }
 
 spec fn has_permit(task: Task, permit_type: Name, register: Register) -> Bool {
-  any permit in register.permits { authorizes(permit, permit_type, task, register) }
+  any row in register.rows { authorizes(row, permit_type, task, register) }
 }
 
 spec fn may_start(task: Task, found: [Hazard], register: Register) -> Bool {
@@ -67,34 +71,30 @@ fn requirement(task: Task, permit_type: Name, register: Register) -> Requirement
   claim never panics
   claim result.permit_type == permit_type
   claim result.is_missing() == not has_permit(task, permit_type, register)
-  claim every permit in result.covered_by {
-    register.permits.has(permit) and authorizes(permit, permit_type, task, register)
+  claim every row in result.covered_by {
+    register.rows.has(row) and authorizes(row, permit_type, task, register)
   }
 
-  var entries = register.permits.filter(permit => permit.covers(permit_type, task.crew, task.shift))
-  if not entries.any(entry => register.is_in_force(entry)) {
-    return Requirement {
-      permit_type,
-      covered_by: [],
-      not_in_force: nearest_first(entries, register),
-    }
+  var rows = register.rows.filter(row => row.matches(permit_type, task.crew, task.shift))
+  if not rows.any(row => register.is_in_force(row)) {
+    return Requirement { permit_type, covered_by: [], not_in_force: nearest_first(rows, register) }
   }
 
-  entries.retain(entry => register.is_in_force(entry))
-  Requirement { permit_type, covered_by: entries, not_in_force: [] }
+  rows.retain(row => register.is_in_force(row))
+  Requirement { permit_type, covered_by: rows, not_in_force: [] }
 }
 
-// Leaves out any entry that's in force. Ties keep the file's order.
-fn nearest_first(entries: [Permit], register: Register) -> List<Lapsed> {
-  proved require every entry in entries { register.can_judge(entry) }
+// Leaves out any row that's in force. Ties keep the file's order.
+fn nearest_first(rows: [PermitRow], register: Register) -> List<LapsedRow> {
+  proved require every row in rows { register.can_judge(row) }
 
   claim never panics
 
-  var lapsed = entries.filter_map(entry => {
-    Lapsed { id: entry.id, lapse: try register.lapse(entry), days_away: register.days_away(entry) }
+  var lapsed = rows.filter_map(row => {
+    LapsedRow { id: row.id, lapse: try register.lapse(row), days_away: register.days_away(row) }
   })
 
-  lapsed.sort_by_int(entry => entry.days_away)
+  lapsed.sort_by_int(row => row.days_away)
   lapsed
 }
 
@@ -119,8 +119,8 @@ pub fn assess(task: Task, found: [Hazard], register: Register) -> Assessment {
   // Nobody is sent to work on a permit that was never issued, isn't in force, or is for something
   // or someone else.
   claim every needed in result.requirements {
-    every permit in needed.covered_by {
-      register.permits.has(permit) and authorizes(permit, needed.permit_type, task, register)
+    every row in needed.covered_by {
+      register.rows.has(row) and authorizes(row, needed.permit_type, task, register)
     }
   }
 
@@ -185,11 +185,9 @@ pub proof fn every_name_of_a_type_counts(
   register: Register,
   known: TypeNames,
 ) {
-  claim has_permit(task, permit_type, register.with_own_names(known))
-    == any permit in register.permits {
-      known.means(permit.permit_type, permit_type)
-        and authorizes(permit, permit.permit_type, task, register)
-    }
+  claim has_permit(task, permit_type, register.with_own_names(known)) == any row in register.rows {
+    known.means(row.permit_type, permit_type) and authorizes(row, row.permit_type, task, register)
+  }
 }
 
 // Nobody is stopped, or let through, by which of its type's names a permit was typed with.
@@ -200,10 +198,10 @@ pub proof fn choice_of_name_is_ignored(
   b: Register,
   known: TypeNames,
 ) {
-  require a.day == b.day and a.permits.size == b.permits.size
-  require every at, row in a.permits {
-    b.permits[at] == Permit { ..row, permit_type: b.permits[at].permit_type }
-      and known.own_name(row.permit_type).key == known.own_name(b.permits[at].permit_type).key
+  require a.day == b.day and a.rows.size == b.rows.size
+  require every at, row in a.rows {
+    b.rows[at] == PermitRow { ..row, permit_type: b.rows[at].permit_type }
+      and known.own_name(row.permit_type).key == known.own_name(b.rows[at].permit_type).key
   }
 
   claim assess(task, found, a.with_own_names(known)).passes()
@@ -212,9 +210,9 @@ pub proof fn choice_of_name_is_ignored(
   // Once they're renamed, the two registers agree row by row.
   spec first = a.with_own_names(known)
   spec second = b.with_own_names(known)
-  prove every at, row in first.permits {
-    second.permits[at] == Permit { ..row, permit_type: second.permits[at].permit_type }
-      and second.permits[at].permit_type.key == row.permit_type.key
+  prove every at, row in first.rows {
+    second.rows[at] == PermitRow { ..row, permit_type: second.rows[at].permit_type }
+      and second.rows[at].permit_type.key == row.permit_type.key
   }
 
   prove every permit_type: Name {
@@ -242,14 +240,14 @@ pub proof fn one_permit_is_one_type(
 // Nobody works under a permit that any row has withdrawn, or on a day outside its row's dates.
 pub proof fn no_lapsed_permit_is_counted(task: Task, found: [Hazard], register: Register) {
   claim every needed in assess(task, found, register).requirements {
-    every permit in needed.covered_by {
-      (every row in register.permits {
-        if row.id.key == permit.id.key and row.status is some(status) {
+    every row in needed.covered_by {
+      (every other in register.rows {
+        if other.id.key == row.id.key and other.status is some(status) {
           status.key is "active" | "issued"
         }
       })
         and if register.day is some(day) {
-          permit.period is some(period)
+          row.period is some(period)
             and time.days_between(period.first, day) >= 0
             and time.days_between(day, period.last) >= 0
         }
@@ -260,11 +258,10 @@ pub proof fn no_lapsed_permit_is_counted(task: Task, found: [Hazard], register: 
 // Sorting the register, or repeating a row, changes no verdict.
 pub proof fn order_of_rows_is_ignored(task: Task, found: [Hazard], a: Register, b: Register) {
   require a.day == b.day
-  require (every row in a.permits { b.permits.has(row) }),
-    every row in b.permits { a.permits.has(row) }
+  require (every row in a.rows { b.rows.has(row) }), every row in b.rows { a.rows.has(row) }
 
   claim assess(task, found, a).passes() == assess(task, found, b).passes()
 
   // The two registers agree on what is in force.
-  prove every row in a.permits { a.has_in_force(row) == b.has_in_force(row) }
+  prove every row in a.rows { a.has_in_force(row) == b.has_in_force(row) }
 }

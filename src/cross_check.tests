@@ -1,4 +1,4 @@
-import ./helpers { assessed, hazard, marked, name, permit }
+import ./helpers { assessed, hazard, marked, name, permit_row }
 
 fn Assessment.missing(self) -> List<Text> {
   @requirements.filter(needed => needed.is_missing()).map(needed => needed.permit_type.text)
@@ -10,11 +10,11 @@ test "a task passes with a permit of each type, and all that cover it are listed
   assessment = assessed(
     [hazard("weld", ["Hot", "Fire Watch"])],
     [
-      permit("P1", "Hot", ["Alpha"], ["day"]),
-      permit("P2", "Hot", ["Bravo"], ["day"]),
-      permit("P3", "fire watch", ["Bravo", "ALPHA"], ["night", "Day"]),
-      permit("P4", "Hot", ["Alpha"], ["day"]),
-      permit("P5", "Height", ["Alpha"], ["day"]),
+      permit_row("P1", "Hot", ["Alpha"], ["day"]),
+      permit_row("P2", "Hot", ["Bravo"], ["day"]),
+      permit_row("P3", "fire watch", ["Bravo", "ALPHA"], ["night", "Day"]),
+      permit_row("P4", "Hot", ["Alpha"], ["day"]),
+      permit_row("P5", "Height", ["Alpha"], ["day"]),
     ],
   )
   expect assessment.passes()
@@ -24,14 +24,14 @@ test "a task passes with a permit of each type, and all that cover it are listed
 
 test "every missing type is named, once" {
   found = [hazard("weld", ["Hot", "Gas"]), hazard("tank", ["Entry", "GAS", "Rescue"])]
-  assessment = assessed(found, [permit("P1", "Entry", ["Alpha"], ["day"])])
+  assessment = assessed(found, [permit_row("P1", "Entry", ["Alpha"], ["day"])])
   expect not assessment.passes()
   expect assessment.missing() == ["Hot", "Gas", "Rescue"]
 }
 
 test "only an active or issued permit covers a task" {
   found = [hazard("weld", ["Hot"])]
-  issued = permit("P1", "Hot", ["Alpha"], ["day"])
+  issued = permit_row("P1", "Hot", ["Alpha"], ["day"])
   expect assessed(found, [marked(each("active", " ISSUED ", "Act\u{ad}ive"), issued)]).passes()
 
   other = each("Revoked", "Inactive", "Not issued", "Active?", "Active, extended", "Approved")
@@ -39,16 +39,16 @@ test "only an active or issued permit covers a task" {
 }
 
 test "any row withdraws the whole of its own permit, wherever it is" {
-  var issued = ["P1", "P2"].map(id => marked("Active", permit(id, "Hot", ["Alpha"], ["day"])))
-  issued.insert(each(0..=2), marked("Revoked", permit("p1", "Hot", ["Bravo"], ["night"])))
+  var issued = ["P1", "P2"].map(id => marked("Active", permit_row(id, "Hot", ["Alpha"], ["day"])))
+  issued.insert(each(0..=2), marked("Revoked", permit_row("p1", "Hot", ["Bravo"], ["night"])))
   [needed] = assessed([hazard("weld", ["Hot"])], issued).requirements else panic("one is required")
   expect needed.covered_by.map(by => by.id.text) == ["P2"]
 }
 
 test "the crew from one permit and the shift from another don't add up" {
   issued = [
-    permit("P1", "Hot", ["Alpha"], ["night"]),
-    permit(each("P1", "P2"), "Hot", ["Bravo"], ["day"]),
+    permit_row("P1", "Hot", ["Alpha"], ["night"]),
+    permit_row(each("P1", "P2"), "Hot", ["Bravo"], ["day"]),
   ]
   expect assessed([hazard("weld", ["Hot"])], issued).missing() == ["Hot"]
 }

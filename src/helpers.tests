@@ -4,7 +4,7 @@ import unicode
 import ./cross_check { Assessment, Task }
 import ./hazards { Hazard, Phrase }
 import ./names { Name }
-import ./permits { Period, Permit, Register }
+import ./permits { Period, PermitRow, Register }
 
 pub const hazard_headings = "phrase,requires\n"
 pub const task_headings = "id,crew,shift,description\n"
@@ -12,8 +12,8 @@ pub const permit_headings = "id,type,crews,shifts\n"
 
 pub fn name(typed: Str) -> Name { Name.of(typed) else panic("a test's name is blank") }
 
-pub fn permit(id: Str, permit_type: Str, crews: [Str], shifts: [Str]) -> Permit {
-  Permit {
+pub fn permit_row(id: Str, permit_type: Str, crews: [Str], shifts: [Str]) -> PermitRow {
+  PermitRow {
     id: name(id),
     permit_type: name(permit_type),
     crews: crews.map(crew => name(crew)),
@@ -23,12 +23,14 @@ pub fn permit(id: Str, permit_type: Str, crews: [Str], shifts: [Str]) -> Permit 
   }
 }
 
-pub fn marked(status: Str, entry: Permit) -> Permit { Permit { ..entry, status: name(status) } }
+pub fn marked(status: Str, row: PermitRow) -> PermitRow {
+  PermitRow { ..row, status: name(status) }
+}
 
 pub fn day(typed: Str) -> Date { Date.parse(typed) else panic("a test's date isn't one") }
 
-pub fn dated(first: Str, last: Str, entry: Permit) -> Permit {
-  Permit { ..entry, period: Period { first: day(first), last: day(last) } }
+pub fn dated(first: Str, last: Str, row: PermitRow) -> PermitRow {
+  PermitRow { ..row, period: Period { first: day(first), last: day(last) } }
 }
 
 pub fn hazard(phrase: Str, permit_types: [Str]) -> Hazard {
@@ -41,12 +43,12 @@ pub fn hazard(phrase: Str, permit_types: [Str]) -> Hazard {
 // Assesses a task for crew Alpha on the day shift.
 pub fn assessed(
   found: [Hazard],
-  issued: [Permit],
+  issued: [PermitRow],
   id: Str = "T1",
   description: Str = "Work",
 ) -> Assessment {
   var register = Register.new(none)
-  for entry in issued { register.add(entry) }
+  for row in issued { register.add(row) }
   task = Task { id: name(id), crew: name("Alpha"), shift: name("day"), description }
   cross_check.assess(task, found, register)
 }

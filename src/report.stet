@@ -1,7 +1,7 @@
 // The report for the morning briefing.
 import printf
 import time { Date }
-import ./cross_check { Assessment, Lapsed, Requirement }
+import ./cross_check { Assessment, LapsedRow, Requirement }
 import ./hazards { Hazard }
 import ./names
 
@@ -103,10 +103,10 @@ fn phrases(found: [Hazard]) -> Text { found.map(hazard => "\"{hazard.phrase.text
 fn covered_line(needed: Requirement) -> Text {
   claim result.starts_with("      covered: {needed.permit_type.text}, by ")
 
-  // A permit with several entries may cover a task more than once.
+  // A permit with several rows may cover a task more than once.
   var seen = Set<Text>(), ids = List<Str>()
-  for permit in needed.covered_by {
-    if seen.add(permit.id.key) { ids.push(permit.id.text) }
+  for row in needed.covered_by {
+    if seen.add(row.id.key) { ids.push(row.id.text) }
   }
 
   "      covered: {needed.permit_type.text}, by {ids.join(", ")}"
@@ -126,13 +126,13 @@ fn missing_line(needed: Requirement, found: [Hazard]) -> Text {
   "      MISSING: {needed.permit_type.text}, for {phrases(reasons)}"
 }
 
-fn not_in_force_line(lapsed: [Lapsed]) -> Text {
+fn not_in_force_line(lapsed: [LapsedRow]) -> Text {
   claim result.starts_with("               not in force: ")
 
-  // A permit with several entries is listed once, by the first of them.
+  // A permit with several rows is listed once, by the first of them.
   var seen = Set<Text>(), shown = List<Text>()
-  for entry in lapsed {
-    if seen.add(entry.id.key) and shown.size < max_lapsed_shown { shown.push(explained(entry)) }
+  for row in lapsed {
+    if seen.add(row.id.key) and shown.size < max_lapsed_shown { shown.push(explained(row)) }
   }
 
   others = seen.size - shown.size
@@ -140,11 +140,11 @@ fn not_in_force_line(lapsed: [Lapsed]) -> Text {
   "               not in force: {shown.join(", ")}{more}"
 }
 
-fn explained(permit: Lapsed) -> Text {
-  match permit.lapse {
-    :withdrawn(status) => "{permit.id.text} ({status.text})"
-    :ended(last) => "{permit.id.text} (ended {last})"
-    :starts(first) => "{permit.id.text} (starts {first})"
+fn explained(row: LapsedRow) -> Text {
+  match row.lapse {
+    :withdrawn(status) => "{row.id.text} ({status.text})"
+    :ended(last) => "{row.id.text} (ended {last})"
+    :starts(first) => "{row.id.text} (starts {first})"
   }
 }
 

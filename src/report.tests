@@ -1,8 +1,8 @@
-import ./helpers { assessed, hazard, marked, permit }
+import ./helpers { assessed, hazard, marked, permit_row }
 
 test "a task shows its phrases, its permits and all that's missing" {
   found = [hazard("weld", ["Gas", "Hot"]), hazard("tank", ["Entry", "GAS"])]
-  issued = ["P1", "P2", "p1"].map(id => permit(id, "hot", ["Alpha"], ["day"]))
+  issued = ["P1", "P2", "p1"].map(id => permit_row(id, "hot", ["Alpha"], ["day"]))
   expect render([assessed(found, issued, "T1", "Weld tank"), assessed([], issued, "T2", "Sweep")])
     == """
       FAIL  T1 (crew Alpha, shift day)
@@ -28,7 +28,8 @@ test "three permits that aren't in force are shown at most, and the rest are cou
     (4, "P0 (Closed), P1 (Closed), P2 (Closed) and 1 more"),
     (1003, "P0 (Closed), P1 (Closed), P2 (Closed) and 1,000 more"),
   )
-  issued = List.filled_by(count, at => marked("Closed", permit("P{at}", "Hot", ["Alpha"], ["day"])))
+  issued =
+    List.filled_by(count, at => marked("Closed", permit_row("P{at}", "Hot", ["Alpha"], ["day"])))
   expect permit_lines(assessed([hazard("weld", ["Hot"])], issued))
     == ["      MISSING: Hot, for \"weld\"", "               not in force: {listed}"]
 }

@@ -1,6 +1,6 @@
 import unicode
 import ../cross_check { Task }
-import ../helpers { hazard, hazard_headings, name, permit, permit_headings, task_headings }
+import ../helpers { hazard, hazard_headings, name, permit_row, permit_headings, task_headings }
 import ./permit_file { permit_problem, read_permits }
 import ./problems { Problem, problem_in }
 import ./task_file { read_tasks, task_problem }
@@ -169,7 +169,7 @@ test "only a plain = in a required type gives another name" {
 
   typed = each("a = b", "=")
   row = List.filled(4, typed).join(",")
-  expect read_permits("{permit_headings}{row}").permits == [permit(typed, typed, [typed], [typed])]
+  expect read_permits("{permit_headings}{row}").rows == [permit_row(typed, typed, [typed], [typed])]
   expect read_tasks("{task_headings}{row}")
     == [Task { id: name(typed), crew: name(typed), shift: name(typed), description: typed }]
 }

@@ -1,7 +1,7 @@
 // Reads the register of permits.
 import time { Date }
 import ../names
-import ../permits { Period, Permit, Register }
+import ../permits { Period, PermitRow, Register }
 import ./cells { date, has_date, has_names, name_list, one_name }
 import ./layout { open, refuse_damage, refuse_misplaced }
 import ./problems { Invalid, bad_row }
@@ -20,11 +20,11 @@ pub fn read_permits(text: Str, day: Date? = none) -> Register {
 
   claim if succeeds { leaves_nothing_unread(Sheet.of(text).headings, day) }
 
-  // Unless the file is refused, each of its rows is one entry in the register.
+  // Unless the file is refused, each of its rows is one row of the register.
   claim if succeeds {
     Sheet.of(text).is_all_of(text)
-      and result.permits.size == Sheet.of(text).rows.size
-      and every at, row in Sheet.of(text).rows { is_permit_of(row, result.permits[at]) }
+      and result.rows.size == Sheet.of(text).rows.size
+      and every at, row in Sheet.of(text).rows { is_permit_row_of(row, result.rows[at]) }
   }
 
   claim if succeeds {
@@ -38,12 +38,12 @@ pub fn read_permits(text: Str, day: Date? = none) -> Register {
   refuse_unread_columns(sheet, day)
   var register = Register.new(day)
   for at, row in sheet.rows {
-    invariant register.permits.size == at and register.day == day
-    invariant every i in 0..at { is_permit_of(sheet.rows[i], register.permits[i]) }
+    invariant register.rows.size == at and register.day == day
+    invariant every i in 0..at { is_permit_row_of(sheet.rows[i], register.rows[i]) }
 
-    permit = permit_in(row)
-    register.add(permit) catch e {
-      fail bad_row(row, :two_types(permit.id.text, e.earlier_type.text))
+    permit_row = permit_row_in(row)
+    register.add(permit_row) catch e {
+      fail bad_row(row, :two_types(permit_row.id.text, e.earlier_type.text))
     }
   }
 
@@ -85,11 +85,11 @@ spec fn leaves_nothing_unread(headings: [Text], day: Date?) -> Bool {
   }
 }
 
-fn permit_in(row: Row) -> Permit {
-  claim if succeeds { is_permit_of(row, result) and row.has_no_stray_text() }
+fn permit_row_in(row: Row) -> PermitRow {
+  claim if succeeds { is_permit_row_of(row, result) and row.has_no_stray_text() }
 
   refuse_misplaced(row, permit_columns)
-  Permit {
+  PermitRow {
     id: one_name(row, "id"),
     permit_type: one_name(row, "type"),
     crews: name_list(row, "crews"),
@@ -99,17 +99,17 @@ fn permit_in(row: Row) -> Permit {
   }
 }
 
-spec fn is_permit_of(row: Row, permit: Permit) -> Bool {
-  has_names(row, "id", [permit.id])
-    and has_names(row, "type", [permit.permit_type])
-    and has_names(row, "crews", permit.crews)
-    and has_names(row, "shifts", permit.shifts)
-    and if permit.status is some(status) {
+spec fn is_permit_row_of(row: Row, permit_row: PermitRow) -> Bool {
+  has_names(row, "id", [permit_row.id])
+    and has_names(row, "type", [permit_row.permit_type])
+    and has_names(row, "crews", permit_row.crews)
+    and has_names(row, "shifts", permit_row.shifts)
+    and if permit_row.status is some(status) {
       has_names(row, "status", [status])
     } else {
       not row.headings.has("status")
     }
-    and if permit.period is some(period) {
+    and if permit_row.period is some(period) {
       has_date(row, "valid from", period.first) and has_date(row, "valid until", period.last)
     } else {
       not row.headings.has("valid from") and not row.headings.has("valid until")

@@ -1,4 +1,4 @@
-import ../helpers { dated, day, permit, permit_headings }
+import ../helpers { dated, day, permit_row, permit_headings }
 import ./problems { Problem, problem_in }
 
 pub fn permit_problem(rows: Str) -> (Int?, Problem)? {
@@ -6,8 +6,8 @@ pub fn permit_problem(rows: Str) -> (Int?, Problem)? {
 }
 
 test "a permit lists its crews and shifts" {
-  expect read_permits("{permit_headings}P1,Hot, Alpha ; Bravo ,day;night\n").permits
-    == [permit("P1", "Hot", ["Alpha", "Bravo"], ["day", "night"])]
+  expect read_permits("{permit_headings}P1,Hot, Alpha ; Bravo ,day;night\n").rows
+    == [permit_row("P1", "Hot", ["Alpha", "Bravo"], ["day", "night"])]
 }
 
 test "a permit needs one type, and a blank never means every crew or shift" {
@@ -46,8 +46,8 @@ fn date_problem(first: Str, last: Str) -> (Int?, Problem)? {
 
 test "a row's dates are read from their own columns, and may be padded" {
   padding = each("", " ", "\t", "\u{a0}", "\u{200e}")
-  expect read_dated("P1,Hot,A,day,9999-12-31{padding},{padding}2028-02-29").permits
-    == [dated("2028-02-29", "9999-12-31", permit("P1", "Hot", ["A"], ["day"]))]
+  expect read_dated("P1,Hot,A,day,9999-12-31{padding},{padding}2028-02-29").rows
+    == [dated("2028-02-29", "9999-12-31", permit_row("P1", "Hot", ["A"], ["day"]))]
 }
 
 test "a date has to be a real day, written as YYYY-MM-DD" {

@@ -20,7 +20,7 @@ test "damaged input is refused, or else no row is left out" (position: u16, inse
 
   _ = problem_in(() => {
     register = read_permits(text)
-    expect register.permits.size == filled_rows(text).size
+    expect register.rows.size == filled_rows(text).size
   })
 
   _ = problem_in(() => {
@@ -151,9 +151,9 @@ test "each row of permits is read, or the first bad one is refused" (
     return
   }
 
-  expect bad is none and register.permits.size == rows.size
+  expect bad is none and register.rows.size == rows.size
   for at, row in rows {
-    issued = register.permits[at]
+    issued = register.rows[at]
     expect texts([issued.id, issued.permit_type]) == row.listed("id") + row.listed("type")
     expect texts(issued.crews) == row.listed("crews")
       and texts(issued.shifts) == row.listed("shifts")

@@ -166,10 +166,10 @@ fn day_of(rules: [ModelRule], tasks: [ModelTask], issued: [ModelPermitRow]) -> D
   }
 
   var permit_rows: Text = permit_headings
-  for permit in issued {
-    crews = "{permit.crew.name};{permit.other_crew.name}"
-    shifts = "{permit.shift.name};{permit.other_shift.name}"
-    permit_rows.add("{permit.id()},{permit.typed()},{crews},{shifts}\n".upper_ascii())
+  for row in issued {
+    crews = "{row.crew.name};{row.other_crew.name}"
+    shifts = "{row.shift.name};{row.other_shift.name}"
+    permit_rows.add("{row.id()},{row.typed()},{crews},{shifts}\n".upper_ascii())
   }
 
   Day { hazards: hazard_rows, tasks: task_rows, permits: permit_rows }
@@ -208,8 +208,8 @@ fn model_block(
 
     known = meanings.filter(named => named.1 == permit_type).map(named => named.0.lower_ascii())
     var ids = List<Text>()
-    for permit in issued {
-      if permit.covers(known, task) { ids.push_unique(permit.id()) }
+    for row in issued {
+      if row.covers(known, task) { ids.push_unique(row.id()) }
     }
 
     if ids.is_empty() {
@@ -258,7 +258,7 @@ test "the whole report and the exit code match a model of the spec" (
     rules = rules.map(rule => rule.without_slashes())
   }
 
-  plain = issued.map(permit => ModelPermitRow { ..permit, other_name: none })
+  plain = issued.map(row => ModelPermitRow { ..row, other_name: none })
   expect day_of(rules, tasks, plain).check() == model_result(rules, tasks, plain)
 
   // The same day is checked again, with its other names.
