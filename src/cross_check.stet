@@ -15,7 +15,7 @@ pub data Requirement {
   not_in_force: List<LapsedRow>,
 }
 
-pub data LapsedRow { id: Name, lapse: Lapse, days_away: Int }
+pub data LapsedRow { id: Name, lapse: Lapse }
 
 pub data Assessment { task: Task, found: List<Hazard>, requirements: List<Requirement> }
 
@@ -75,26 +75,25 @@ fn requirement(task: Task, permit_type: Name, register: Register) -> Requirement
     register.rows.has(row) and authorizes(row, permit_type, task, register)
   }
 
-  var rows = register.rows.filter(row => row.matches(permit_type, task.crew, task.shift))
-  if not rows.any(row => register.is_in_force(row)) {
-    return Requirement { permit_type, covered_by: [], not_in_force: nearest_first(rows, register) }
+  var covered_by = List<PermitRow>(), lapsed = List<LapsedRow>()
+  for row in register.rows {
+    if not row.matches(permit_type, task.crew, task.shift) { continue }
+    if register.lapse(row) is some(lapse) {
+      lapsed.push(LapsedRow { id: row.id, lapse })
+    } else {
+      covered_by.push(row)
+    }
   }
 
-  rows.retain(row => register.is_in_force(row))
-  Requirement { permit_type, covered_by: rows, not_in_force: [] }
+  not_in_force = if covered_by.is_empty() { nearest_first(lapsed) } else { [] }
+  Requirement { permit_type, covered_by, not_in_force }
 }
 
-// Leaves out any row that's in force. Ties keep the file's order.
-fn nearest_first(rows: [PermitRow], register: Register) -> List<LapsedRow> {
-  proved require every row in rows { register.can_judge(row) }
-
+// Ties keep the file's order.
+fn nearest_first(take lapsed: List<LapsedRow>) -> List<LapsedRow> {
   claim never panics
 
-  var lapsed = rows.filter_map(row => {
-    LapsedRow { id: row.id, lapse: try register.lapse(row), days_away: register.days_away(row) }
-  })
-
-  lapsed.sort_by_int(row => row.days_away)
+  lapsed.sort_by_int(row => row.lapse.days_away)
   lapsed
 }
 

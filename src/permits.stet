@@ -37,8 +37,11 @@ pub type Register {
   claim every id: Text { @types.get(id) == type_of(id, @rows) }
   claim every id: Text { @withdrawals.get(id) == withdrawal_of(id, @rows) }
 
-// Why a row isn't in force.
-pub type Lapse = withdrawn(status: Name) | ended(last: Date) | starts(first: Date)
+// Why a row isn't in force. `days_away` counts from the register's day to the nearer end of the
+// row's dates, and is 0 if they include it or there are none.
+pub data Lapse { reason: LapseReason, days_away: Int }
+
+pub type LapseReason = withdrawn(status: Name) | ended(last: Date) | starts(first: Date)
 
 pub data TwoTypes { earlier_type: Name }
 
@@ -103,22 +106,6 @@ pub fn Register.with_own_names(take self, known: TypeNames) -> Register {
 
 fn stands(status: Name) -> Bool { status.key is "active" | "issued" }
 
-pub fn Register.is_in_force(self, row: PermitRow) -> Bool { @lapse(row) is none }
-
-// Returns the number of days between the register's day and the row's dates, which is 0 if they
-// include it or there are none.
-pub fn Register.days_away(self, row: PermitRow) -> Int {
-  require @can_judge(row)
-
-  claim never panics
-
-  period = row.period else return 0
-  day = @day else panic("a register with dates has a day")
-  if day < period.first { return time.days_between(day, period.first) }
-  if day > period.last { return time.days_between(period.last, day) }
-  0
-}
-
 // Returns none if the row is in force.
 pub fn Register.lapse(self, row: PermitRow) -> Lapse? {
   require @can_judge(row)
@@ -126,12 +113,26 @@ pub fn Register.lapse(self, row: PermitRow) -> Lapse? {
   claim never panics
   claim (result is none) == @has_in_force(row)
 
-  if @withdrawals.get(row.id.key) is some(status) { return :withdrawn(status) }
-  period = try row.period
+  by_dates = @lapse_by_dates(row)
+  status = @withdrawals.get(row.id.key) else return by_dates
+  Lapse { reason: :withdrawn(status), days_away: by_dates?.days_away else 0 }
+}
+
+// Returns none if the row's dates include the day, or it has none.
+fn Register.lapse_by_dates(self, row: PermitRow) -> Lapse? {
+  require @can_judge(row)
+
+  claim never panics
+
+  Period { first, last } = try row.period
   day = @day else panic("a register with dates has a day")
-  if day < period.first { return :starts(period.first) }
-  if day > period.last { return :ended(period.last) }
-  none
+  if day < first {
+    Lapse { reason: :starts(first), days_away: time.days_between(day, first) }
+  } else if day > last {
+    Lapse { reason: :ended(last), days_away: time.days_between(last, day) }
+  } else {
+    none
+  }
 }
 
 // A row covers a task only if it matches and is in force too.

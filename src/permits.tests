@@ -28,5 +28,5 @@ test "a row is in force from its first day to its last" {
   row = dated("2026-12-31", "2027-01-02", permit_row("P1", "Hot Work", ["Alpha"], ["day"]))
   var register = Register.new(day(today))
   register.add(row)
-  expect register.is_in_force(row) == is_in_force
+  expect (register.lapse(row) is none) == is_in_force
 }

@@ -141,7 +141,7 @@ fn not_in_force_line(lapsed: [LapsedRow]) -> Text {
 }
 
 fn explained(row: LapsedRow) -> Text {
-  match row.lapse {
+  match row.lapse.reason {
     :withdrawn(status) => "{row.id.text} ({status.text})"
     :ended(last) => "{row.id.text} (ended {last})"
     :starts(first) => "{row.id.text} (starts {first})"
