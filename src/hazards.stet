@@ -5,6 +5,7 @@ import unicode
 import extra/multi_search
 import ./names { Name }
 import ./type_names { TypeNames }
+import ./typed_text
 
 // `text` is for showing, and `words` is what's searched for.
 pub type Phrase { pub readonly text: Text, words: Text }
@@ -73,7 +74,7 @@ pub fn Phrase.of(typed: Str) -> Phrase? {
 
   words = searchable_words(typed)
   if words.is_blank() { return none }
-  Phrase { text: names.single_spaced(typed), words }
+  Phrase { text: typed_text.single_spaced(typed), words }
 }
 
 // A phrase that's listed more than once requires the types of all its entries. Returns none if the

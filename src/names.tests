@@ -5,11 +5,11 @@ test "case, spacing and the way an accent was typed don't change a name" {
   expect name("ÉQUIPE 1").key == name("e\u{301}quipe 1").key
 }
 
-test "nor does a character that can't be seen" {
+test "a character that can't be seen doesn't change a name" {
   expect name(each("HW 1\u{200b}", "H\u{ad}W 1", "\u{feff} HW \u{200e} 1")).key == name("HW 1").key
 }
 
-test "anything else does" {
+test "punctuation and digits count in a name" {
   expect name("Crew 1-2").key != name(each("Crew 1", "Crew 12", "Crew 1.2", "Crew 1 2")).key
 }
 

@@ -3,7 +3,7 @@ import printf
 import time { Date }
 import ./cross_check { Assessment, LapsedRow, Requirement }
 import ./hazards { Hazard }
-import ./names
+import ./typed_text
 
 const max_lapsed_shown = 3
 
@@ -74,7 +74,7 @@ fn task_lines(assessment: Assessment) -> List<Text> {
   verdict = if assessment.passes() { "PASS" } else { "FAIL" }
   lines: List<Text> = [
     "{verdict}  {task.id.text} (crew {task.crew.text}, shift {task.shift.text})",
-    "      task:    {names.single_spaced(task.description)}",
+    "      task:    {typed_text.single_spaced(task.description)}",
     "      phrases: {if assessment.found.is_empty() { "none" } else { phrases(assessment.found) }}",
   ]
 

@@ -79,6 +79,6 @@ fn is_written_without_spaces(letter: Char) -> Bool {
 // Removes differences of case and of how a letter was typed. Turkish pairs İ with i and I with ı,
 // so all four become i. The normal form splits the other Latin ligatures, but not œ and æ.
 fn fold(text: Str) -> Text {
-  folded = names.without_greek_accents(unicode.fold_full(unicode.nfkd(text)))
+  folded = typed_text.without_greek_accents(unicode.fold_full(unicode.nfkd(text)))
   folded.replace("i\u{307}", "i").replace("ı", "i").replace("œ", "oe").replace("æ", "ae")
 }

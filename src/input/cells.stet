@@ -1,7 +1,8 @@
 // Reads one cell of a row, as text, a list, names or a date. None of them may be blank.
 import time { Date }
 import unicode
-import ../names { Name, is_blank }
+import ../names { Name }
+import ../typed_text { is_blank }
 import ./problems { bad_row }
 import ./sheet { Row }
 
@@ -16,7 +17,7 @@ pub spec fn has_names(row: Row, column: Str, listed: [Name]) -> Bool {
 }
 
 pub spec fn has_date(row: Row, column: Str, day: Date) -> Bool {
-  row.get(column) is some(typed) and Date.parse(names.trim(typed)) == day
+  row.get(column) is some(typed) and Date.parse(typed_text.trim(typed)) == day
 }
 
 // Fails if the cell is blank.
@@ -54,6 +55,6 @@ pub fn one_name(row: Row, column: Str) -> Name {
 pub fn date(row: Row, column: Str) -> Date {
   claim if succeeds { has_date(row, column, result) }
 
-  typed = names.trim(cell(row, column))
+  typed = typed_text.trim(cell(row, column))
   Date.parse(typed) else fail bad_row(row, :bad_date(typed))
 }

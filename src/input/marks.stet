@@ -1,15 +1,15 @@
 // The marks which show that a phrase or a required type was meant as several things.
 import unicode
-import ../names
+import ../typed_text
 
 // As one type, "Entry, Gas" would be covered by a single permit that's written the same way. A sign
 // doesn't count, since "Lockout/Tagout" is one type.
-pub fn looks_like_several_types(typed: Str) -> Bool { has_list_punctuation(names.trim(typed)) }
+pub fn looks_like_several_types(typed: Str) -> Bool { has_list_punctuation(typed_text.trim(typed)) }
 
 // As one phrase, "welding, grinding" or "welding/grinding" would silently miss a task that has
 // either word alone.
 pub fn looks_like_several_phrases(typed: Str) -> Bool {
-  has_list_punctuation(typed) or names.trim(typed).chars.any(is_joining_sign)
+  has_list_punctuation(typed) or typed_text.trim(typed).chars.any(is_joining_sign)
 }
 
 // The search drops a pattern's marks, so "weld*" would silently miss "welding".

@@ -1,7 +1,7 @@
 // Reads the register of permits.
 import time { Date }
-import ../names
 import ../permits { Period, PermitRow, Register }
+import ../typed_text
 import ./cells { date, has_date, has_names, name_list, one_name }
 import ./layout { open, refuse_damage, refuse_misplaced }
 import ./problems { Invalid, bad_row }
@@ -66,7 +66,7 @@ fn refuse_unread_columns(sheet: Sheet, day: Date?) {
 
   has_status = sheet.headings.has("status")
   for at, heading in sheet.headings {
-    shown = names.single_spaced(sheet.typed_headings[at])
+    shown = typed_text.single_spaced(sheet.typed_headings[at])
     if not has_status and (heading.contains("status") or heading == "state") {
       fail Invalid { line: none, problem: :unread_status(shown) }
     }

@@ -1,13 +1,13 @@
 // Splits CSV text into its headings and rows.
 import csv
 import system
-import ../names
+import ../typed_text { is_blank }
 
 // `line` is the line of the file on which the row starts.
 pub data Row { line: Size, headings: Frozen<List<Text>>, cells: List<Text> }
 
 // If the text has `damage`, `rows` has those that come before it, so that a reader can report the
-// first problem in the file. `headings` has the `names.heading_key` of each typed heading.
+// first problem in the file. `headings` has the `heading_key` of each typed heading.
 pub data Sheet {
   headings: List<Text>,
   typed_headings: List<Text>,
@@ -31,8 +31,8 @@ pub spec fn Sheet.is_all_of(self, text: Str) -> Bool {
 // number is.
 pub spec fn Row.has_no_stray_text(self) -> Bool {
   every at, heading in @headings {
-    if names.is_blank(heading) and any earlier in @headings[..at] { not names.is_blank(earlier) } {
-      @cells.get(at) is some(typed) and names.is_blank(typed)
+    if is_blank(heading) and any earlier in @headings[..at] { not is_blank(earlier) } {
+      @cells.get(at) is some(typed) and is_blank(typed)
     }
   }
 }
@@ -70,12 +70,12 @@ spec fn is_csv(text: Str) -> Bool {
 }
 
 spec fn without_blanks(written: [List<Text>]) -> [List<Text>] {
-  written.filter(cells => not every typed in cells { names.is_blank(typed) })
+  written.filter(cells => not every typed in cells { is_blank(typed) })
 }
 
 spec fn Sheet.has_rows(self, filled: [List<Text>]) -> Bool {
   if filled.is_empty() { return @headings.is_empty() and @rows.is_empty() }
-  @headings == filled[0].map(typed => names.heading_key(typed))
+  @headings == filled[0].map(typed => heading_key(typed))
     and @rows.map(row => row.cells) == filled[1..]
     and every row in @rows {
       row.headings == @headings and row.cells.size == @headings.size
@@ -96,7 +96,7 @@ fn drop_blanks(take records: List<Record>) -> List<Record> {
   claim result.map(record => record.cells)
     == without_blanks((old records).map(record => record.cells))
 
-  records.retain(record => not record.cells.all(typed => names.is_blank(typed)))
+  records.retain(record => not record.cells.all(typed => is_blank(typed)))
   records
 }
 
@@ -151,9 +151,9 @@ pub fn Row.get(self, heading: Str) -> Str? {
 pub fn Row.stray_text(self) -> Str? {
   claim (result is none) == @has_no_stray_text()
 
-  first = try @headings.find_where(heading => not names.is_blank(heading))
+  first = try @headings.find_where(heading => not is_blank(heading))
   for at in first..@headings.size {
-    if names.is_blank(@headings[at]) and not names.is_blank(@cells[at]) { return @cells[at] }
+    if is_blank(@headings[at]) and not is_blank(@cells[at]) { return @cells[at] }
   }
 
   none
@@ -161,7 +161,7 @@ pub fn Row.stray_text(self) -> Str? {
 
 // Returns whether the row's cells include all of these headings, in any order.
 pub fn Row.spells_out(self, headings: [Text]) -> Bool {
-  headings.all(heading => @cells.any(typed => names.heading_key(typed) == heading))
+  headings.all(heading => @cells.any(typed => heading_key(typed) == heading))
 }
 
 fn records_in(text: Str) -> Records {
@@ -192,14 +192,17 @@ fn records_in(text: Str) -> Records {
   }
 }
 
+// Unlike a name, a heading keeps its Greek accents. Every column that's read has an English
+// heading, so dropping them would find no more of those. It would only refuse two extra columns,
+// such as "πότε" and "ποτέ", as repeats.
+fn heading_key(typed: Str) -> Text { typed_text.loose_key(typed) }
+
 // Any number of columns may have no heading, but no other heading may be repeated.
 fn headings_in(record: Record) -> List<Text> {
-  claim if succeeds {
-    result == record.cells.map(typed => names.heading_key(typed))
-  }
+  claim if succeeds { result == record.cells.map(typed => heading_key(typed)) }
 
   if looks_joined(record.cells) { fail Damage.joined_rows(record.line) }
-  headings = record.cells.map(typed => names.heading_key(typed))
+  headings = record.cells.map(typed => heading_key(typed))
   var seen = Set<Text>()
   for heading in headings {
     if not heading.is_empty() and not seen.add(heading) {

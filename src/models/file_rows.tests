@@ -4,7 +4,8 @@ import ../input/hazard_file { read_hazards }
 import ../input/permit_file { read_permits }
 import ../input/problems { problem_in }
 import ../input/task_file { read_tasks }
-import ../names { Name, is_blank }
+import ../names { Name }
+import ../typed_text { is_blank }
 
 // A file with these headings suits all three readers.
 const all_headings = "id,crew,shift,description,type,crews,shifts,phrase,requires"
