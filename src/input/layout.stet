@@ -1,12 +1,14 @@
 // The checks that all three files get: that they're sound CSV, and that their headings fit them.
 import unicode
 import ./problems { Invalid, bad_row }
-import ./sheet { Damage, Row, Sheet }
+import ./sheet { Damage, Row, Sheet, has_column }
 
 pub fn open(text: Str, columns: [Text]) -> Sheet {
   sheet = Sheet.of(text) catch e { fail damaged(e) }
   for column in columns {
-    if not sheet.headings.has(column) { fail Invalid { line: none, problem: :no_column(column) } }
+    if not has_column(sheet.headings, column) {
+      fail Invalid { line: none, problem: :no_column(column) }
+    }
   }
 
   sheet

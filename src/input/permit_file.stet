@@ -5,7 +5,7 @@ import ../typed_text
 import ./cells { date, has_date, has_names, name_list, one_name }
 import ./layout { open, refuse_damage, refuse_misplaced }
 import ./problems { Invalid, bad_row }
-import ./sheet { Row, Sheet, has_no_joined_rows }
+import ./sheet { Heading, Row, Sheet, has_column, has_no_joined_rows }
 
 const permit_columns: List<Text> = ["id", "type", "crews", "shifts"]
 const date_columns: List<Text> = ["valid from", "valid until"]
@@ -14,8 +14,8 @@ const date_columns: List<Text> = ["valid from", "valid until"]
 pub fn read_permits(text: Str, day: Date? = none) -> Register {
   claim if succeeds {
     result.day == day
-      and Sheet.of(text).headings.has("valid from") == (day is not none)
-      and Sheet.of(text).headings.has("valid until") == (day is not none)
+      and has_column(Sheet.of(text).headings, "valid from") == (day is not none)
+      and has_column(Sheet.of(text).headings, "valid until") == (day is not none)
   }
 
   claim if succeeds { leaves_nothing_unread(Sheet.of(text).headings, day) }
@@ -52,7 +52,7 @@ pub fn read_permits(text: Str, day: Date? = none) -> Register {
 }
 
 fn check_date_columns(sheet: Sheet, day: Date?) {
-  absent = date_columns.filter(column => not sheet.headings.has(column))
+  absent = date_columns.filter(column => not has_column(sheet.headings, column))
   if day is none {
     if absent != date_columns { fail Invalid { line: none, problem: :no_day } }
   } else if not absent.is_empty() {
@@ -64,24 +64,24 @@ fn check_date_columns(sheet: Sheet, day: Date?) {
 fn refuse_unread_columns(sheet: Sheet, day: Date?) {
   claim succeeds == leaves_nothing_unread(sheet.headings, day)
 
-  has_status = sheet.headings.has("status")
-  for at, heading in sheet.headings {
-    shown = typed_text.single_spaced(sheet.typed_headings[at])
-    if not has_status and (heading.contains("status") or heading == "state") {
+  has_status = has_column(sheet.headings, "status")
+  for heading in sheet.headings {
+    shown = typed_text.single_spaced(heading.typed)
+    if not has_status and (heading.key.contains("status") or heading.key == "state") {
       fail Invalid { line: none, problem: :unread_status(shown) }
     }
 
-    if day is none and (heading.contains("valid") or heading.contains("expir")) {
+    if day is none and (heading.key.contains("valid") or heading.key.contains("expir")) {
       fail Invalid { line: none, problem: :unread_date(shown) }
     }
   }
 }
 
 // True unless the headings suggest statuses or dates that wouldn't be checked.
-spec fn leaves_nothing_unread(headings: [Text], day: Date?) -> Bool {
+spec fn leaves_nothing_unread(headings: [Heading], day: Date?) -> Bool {
   every heading in headings {
-    (if heading.contains("status") or heading == "state" { headings.has("status") })
-      and if heading.contains("valid") or heading.contains("expir") { day is not none }
+    (if heading.key.contains("status") or heading.key == "state" { has_column(headings, "status") })
+      and if heading.key.contains("valid") or heading.key.contains("expir") { day is not none }
   }
 }
 
@@ -94,7 +94,7 @@ fn permit_row_in(row: Row) -> PermitRow {
     permit_type: one_name(row, "type"),
     crews: name_list(row, "crews"),
     shifts: name_list(row, "shifts"),
-    status: if row.headings.has("status") { one_name(row, "status") } else { none },
+    status: if has_column(row.headings, "status") { one_name(row, "status") } else { none },
     period: period_in(row),
   }
 }
@@ -107,17 +107,17 @@ spec fn is_permit_row_of(row: Row, permit_row: PermitRow) -> Bool {
     and if permit_row.status is some(status) {
       has_names(row, "status", [status])
     } else {
-      not row.headings.has("status")
+      not has_column(row.headings, "status")
     }
     and if permit_row.period is some(period) {
       has_date(row, "valid from", period.first) and has_date(row, "valid until", period.last)
     } else {
-      not row.headings.has("valid from") and not row.headings.has("valid until")
+      not has_column(row.headings, "valid from") and not has_column(row.headings, "valid until")
     }
 }
 
 fn period_in(row: Row) -> Period? {
-  if not date_columns.any(column => row.headings.has(column)) { return none }
+  if not date_columns.any(column => has_column(row.headings, column)) { return none }
   first = date(row, "valid from")
   last = date(row, "valid until")
   if last < first { fail bad_row(row, :ends_before_start(first, last)) }

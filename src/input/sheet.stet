@@ -3,17 +3,15 @@ import csv
 import system
 import ../typed_text { is_blank }
 
+// A column is found by its heading's `key`. `typed` is for showing.
+pub data Heading { key: Text, typed: Text }
+
 // `line` is the line of the file on which the row starts.
-pub data Row { line: Size, headings: Frozen<List<Text>>, cells: List<Text> }
+pub data Row { line: Size, headings: Frozen<List<Heading>>, cells: List<Text> }
 
 // If the text has `damage`, `rows` has those that come before it, so that a reader can report the
-// first problem in the file. `headings` has the `heading_key` of each typed heading.
-pub data Sheet {
-  headings: List<Text>,
-  typed_headings: List<Text>,
-  rows: List<Row>,
-  damage: Damage?,
-}
+// first problem in the file.
+pub data Sheet { headings: List<Heading>, rows: List<Row>, damage: Damage? }
 
 pub type Damage = bad_csv(csv.ParseError) | joined_rows(line: Size)
 
@@ -31,7 +29,7 @@ pub spec fn Sheet.is_all_of(self, text: Str) -> Bool {
 // number is.
 pub spec fn Row.has_no_stray_text(self) -> Bool {
   every at, heading in @headings {
-    if is_blank(heading) and any earlier in @headings[..at] { not is_blank(earlier) } {
+    if is_blank(heading.key) and any earlier in @headings[..at] { not is_blank(earlier.key) } {
       @cells.get(at) is some(typed) and is_blank(typed)
     }
   }
@@ -75,7 +73,7 @@ spec fn without_blanks(written: [List<Text>]) -> [List<Text>] {
 
 spec fn Sheet.has_rows(self, filled: [List<Text>]) -> Bool {
   if filled.is_empty() { return @headings.is_empty() and @rows.is_empty() }
-  @headings == filled[0].map(typed => heading_key(typed))
+  @headings == filled[0].map(typed => Heading.of(typed))
     and @rows.map(row => row.cells) == filled[1..]
     and every row in @rows {
       row.headings == @headings and row.cells.size == @headings.size
@@ -109,40 +107,48 @@ fn from_filled(take records: List<Record>, damage: Damage?) -> Sheet {
     every record in old records { not could_be_several_rows(record.cells) }
   }
 
-  if records.is_empty() {
-    if damage is some(error) { fail error }
-    return Sheet { headings: [], typed_headings: [], rows: [], damage }
-  }
+  // Damage before any heading leaves nothing to read.
+  if records.is_empty() and damage is some(error) { fail error }
 
-  first = records.remove(0)
-  headings = headings_in(first)
-  typed_headings = first.cells
+  headings: List<Heading> = if records.is_empty() { [] } else { headings_in(records.remove(0)) }
   shared_headings = Frozen.of(headings)
-  var rows = List<Row>()
+  var sheet = Sheet { headings, rows: [], damage }
   for record in take records {
-    if record.cells.size != headings.size {
-      error = csv.ParseError { line: record.line, kind: :wrong_cell_count }
-      return Sheet { headings, typed_headings, rows, damage: :bad_csv(error) }
+    if damage_in(record, sheet.headings.size) is some(earlier) {
+      sheet.damage = earlier
+      break
     }
 
-    if looks_joined(record.cells) {
-      return Sheet { headings, typed_headings, rows, damage: :joined_rows(record.line) }
-    }
-
-    rows.push(Row { line: record.line, headings: shared_headings, cells: record.cells })
+    sheet.rows.push(Row { line: record.line, headings: shared_headings, cells: record.cells })
   }
 
-  Sheet { headings, typed_headings, rows, damage }
+  sheet
 }
 
-// Returns none if no column has that heading.
-pub fn Row.get(self, heading: Str) -> Str? {
-  claim (result is not none) == @headings.has(heading)
-  claim if result is some(typed) {
-    any at, named in @headings { named == heading and @cells.get(at) == typed }
+// Returns none if the record is one whole row.
+fn damage_in(record: Record, column_count: Int) -> Damage? {
+  if record.cells.size != column_count {
+    return :bad_csv(csv.ParseError { line: record.line, kind: :wrong_cell_count })
   }
 
-  at = try @headings.find_where(named => named == heading)
+  if looks_joined(record.cells) { return :joined_rows(record.line) }
+  none
+}
+
+pub fn has_column(headings: [Heading], column: Str) -> Bool {
+  claim result == any heading in headings { heading.key == column }
+
+  headings.any(heading => heading.key == column)
+}
+
+// Returns none if there's no such column.
+pub fn Row.get(self, column: Str) -> Str? {
+  claim (result is not none) == has_column(@headings, column)
+  claim if result is some(typed) {
+    any at, heading in @headings { heading.key == column and @cells.get(at) == typed }
+  }
+
+  at = try @headings.find_where(heading => heading.key == column)
   @cells[at]
 }
 
@@ -151,17 +157,17 @@ pub fn Row.get(self, heading: Str) -> Str? {
 pub fn Row.stray_text(self) -> Str? {
   claim (result is none) == @has_no_stray_text()
 
-  first = try @headings.find_where(heading => not is_blank(heading))
+  first = try @headings.find_where(heading => not is_blank(heading.key))
   for at in first..@headings.size {
-    if is_blank(@headings[at]) and not is_blank(@cells[at]) { return @cells[at] }
+    if is_blank(@headings[at].key) and not is_blank(@cells[at]) { return @cells[at] }
   }
 
   none
 }
 
-// Returns whether the row's cells include all of these headings, in any order.
-pub fn Row.spells_out(self, headings: [Text]) -> Bool {
-  headings.all(heading => @cells.any(typed => heading_key(typed) == heading))
+// Returns whether the row's cells include the headings of all these columns, in any order.
+pub fn Row.spells_out(self, columns: [Text]) -> Bool {
+  columns.all(column => @cells.any(typed => heading_key(typed) == column))
 }
 
 fn records_in(text: Str) -> Records {
@@ -192,20 +198,22 @@ fn records_in(text: Str) -> Records {
   }
 }
 
+fn Heading.of(typed: Str) -> Heading { Heading { key: heading_key(typed), typed } }
+
 // Unlike a name, a heading keeps its Greek accents. Every column that's read has an English
 // heading, so dropping them would find no more of those. It would only refuse two extra columns,
 // such as "πότε" and "ποτέ", as repeats.
 fn heading_key(typed: Str) -> Text { typed_text.loose_key(typed) }
 
 // Any number of columns may have no heading, but no other heading may be repeated.
-fn headings_in(record: Record) -> List<Text> {
-  claim if succeeds { result == record.cells.map(typed => heading_key(typed)) }
+fn headings_in(record: Record) -> List<Heading> {
+  claim if succeeds { result == record.cells.map(typed => Heading.of(typed)) }
 
   if looks_joined(record.cells) { fail Damage.joined_rows(record.line) }
-  headings = record.cells.map(typed => heading_key(typed))
+  headings = record.cells.map(typed => Heading.of(typed))
   var seen = Set<Text>()
   for heading in headings {
-    if not heading.is_empty() and not seen.add(heading) {
+    if not heading.key.is_empty() and not seen.add(heading.key) {
       fail Damage.bad_csv(csv.ParseError { line: record.line, kind: :duplicate_column })
     }
   }
