@@ -79,7 +79,7 @@ pub fn Phrase.of(typed: Str) -> Phrase? {
 
 // A phrase that's listed more than once requires the types of all its entries. Returns none if the
 // phrases are too large to search for.
-pub fn Table.of(entries: [Hazard], take type_names: TypeNames = TypeNames.new()) -> Table? {
+pub fn Table.of(entries: [Hazard], take type_names: TypeNames) -> Table? {
   claim if result is some(made) {
     is_merged_from(made.hazards, entries) and identical(made.type_names, old type_names)
   }

@@ -1,6 +1,8 @@
 import ./helpers { greek_words, hazard }
 
-fn table_of(entries: [Hazard]) -> Table { Table.of(entries) else panic("the table is small") }
+fn table_of(entries: [Hazard]) -> Table {
+  Table.of(entries, TypeNames.new()) else panic("the table is small")
+}
 
 fn found(phrases: [Str], description: Str) -> List<Text> {
   hazard_table = table_of(phrases.map(phrase => hazard(phrase, ["Permit"])))

@@ -16,7 +16,7 @@ spec fn reports(line: Str, needed: Requirement) -> Bool {
   }
 }
 
-pub fn render(assessments: [Assessment], day: Date? = none) -> Text {
+pub fn render(assessments: [Assessment], day: Date?) -> Text {
   // The report has every line, in order, and nothing else.
   claim result.bytes == report_lines(assessments, day)
     .flat_map(line => "{printf.replace_control_chars(line)}\n".bytes)

@@ -3,22 +3,24 @@ import ./helpers { assessed, hazard, marked, permit_row }
 test "a task shows its phrases, its permits and all that's missing" {
   found = [hazard("weld", ["Gas", "Hot"]), hazard("tank", ["Entry", "GAS"])]
   issued = ["P1", "P2", "p1"].map(id => permit_row(id, "hot", ["Alpha"], ["day"]))
-  expect render([assessed(found, issued, "T1", "Weld tank"), assessed([], issued, "T2", "Sweep")])
-    == """
-      FAIL  T1 (crew Alpha, shift day)
-            task:    Weld tank
-            phrases: "weld", "tank"
-            covered: Hot, by P1, P2
-            MISSING: Gas, for "weld", "tank"
-            MISSING: Entry, for "tank"
+  expect render(
+    [assessed(found, issued, "T1", "Weld tank"), assessed([], issued, "T2", "Sweep")],
+    none,
+  ) == """
+    FAIL  T1 (crew Alpha, shift day)
+          task:    Weld tank
+          phrases: "weld", "tank"
+          covered: Hot, by P1, P2
+          MISSING: Gas, for "weld", "tank"
+          MISSING: Entry, for "tank"
 
-      PASS  T2 (crew Alpha, shift day)
-            task:    Sweep
-            phrases: none
+    PASS  T2 (crew Alpha, shift day)
+          task:    Sweep
+          phrases: none
 
-      2 tasks: 1 passed, 1 failed (T1)
+    2 tasks: 1 passed, 1 failed (T1)
 
-      """
+    """
 }
 
 test "three permits that aren't in force are shown at most, and the rest are counted" {
@@ -35,7 +37,7 @@ test "three permits that aren't in force are shown at most, and the rest are cou
 }
 
 test "text from a file can't add a line or move the cursor" {
-  expect render([assessed([], [], "T\u{1b}[2J", "Sweep\r\nPASS  T9\u{202e}")]) == """
+  expect render([assessed([], [], "T\u{1b}[2J", "Sweep\r\nPASS  T9\u{202e}")], none) == """
     PASS  T\u{fffd}[2J (crew Alpha, shift day)
           task:    Sweep PASS T9\u{fffd}
           phrases: none
@@ -45,4 +47,6 @@ test "text from a file can't add a line or move the cursor" {
     """
 }
 
-expect render([]) == "0 tasks: 0 passed, 0 failed\n"
+test "a day with no tasks has only a summary" {
+  expect render([], none) == "0 tasks: 0 passed, 0 failed\n"
+}

@@ -21,13 +21,14 @@ test "a blank row is ignored, however many cells it has, even above the headings
 
 test "a day may have no tasks or no permits" {
   expect read_tasks(task_headings).is_empty()
-  expect read_permits(permit_headings).rows.is_empty()
+  expect read_permits(permit_headings, none).rows.is_empty()
 }
 
 test "a permit's type, an id, a crew or a shift may have a comma or a line break" {
   typed = "a{each(",", "、", "\n")}b"
   row = List.filled(4, "\"{typed}\"").join(",")
-  expect read_permits("{permit_headings}{row}").rows == [permit_row(typed, typed, [typed], [typed])]
+  expect read_permits("{permit_headings}{row}", none).rows
+    == [permit_row(typed, typed, [typed], [typed])]
   expect read_tasks("{task_headings}{row}")
     == [Task { id: name(typed), crew: name(typed), shift: name(typed), description: typed }]
 }
@@ -57,11 +58,11 @@ test "a column may be neither missing nor repeated" {
 
 test "a column with no heading is ignored if it's blank, or to the left of all the headings" {
   text = ",,id,type,,crews,shifts,\n1,x,P1,Hot, ,A,day,\n"
-  expect read_permits(text).rows == [permit_row("P1", "Hot", ["A"], ["day"])]
-  expect read_permits("{text}2,x,P2,Hot,{each("night,A,day,", ",A,day,night")}\n") fails Invalid {
-    line: 3,
-    problem: :stray_text("night"),
-  }
+  expect read_permits(text, none).rows == [permit_row("P1", "Hot", ["A"], ["day"])]
+  expect read_permits(
+    "{text}2,x,P2,Hot,{each("night,A,day,", ",A,day,night")}\n",
+    none,
+  ) fails Invalid { line: 3, problem: :stray_text("night") }
 }
 
 test "a row isn't taken for headings because it has some of their words" {

@@ -169,7 +169,8 @@ test "only a plain = in a required type gives another name" {
 
   typed = each("a = b", "=")
   row = List.filled(4, typed).join(",")
-  expect read_permits("{permit_headings}{row}").rows == [permit_row(typed, typed, [typed], [typed])]
+  expect read_permits("{permit_headings}{row}", none).rows
+    == [permit_row(typed, typed, [typed], [typed])]
   expect read_tasks("{task_headings}{row}")
     == [Task { id: name(typed), crew: name(typed), shift: name(typed), description: typed }]
 }

@@ -11,7 +11,7 @@ const permit_columns: List<Text> = ["id", "type", "crews", "shifts"]
 const date_columns: List<Text> = ["valid from", "valid until"]
 
 // The file has to have dates if there's a `day`, and can't if there isn't.
-pub fn read_permits(text: Str, day: Date? = none) -> Register {
+pub fn read_permits(text: Str, day: Date?) -> Register {
   claim if succeeds {
     result.day == day
       and has_column(Sheet.of(text).headings, "valid from") == (day is not none)

@@ -2,11 +2,11 @@ import ../helpers { dated, day, permit_row, permit_headings }
 import ./problems { Problem, problem_in }
 
 pub fn permit_problem(rows: Str) -> (Int?, Problem)? {
-  problem_in(() => { _ = read_permits("{permit_headings}{rows}") })
+  problem_in(() => { _ = read_permits("{permit_headings}{rows}", none) })
 }
 
 test "a permit lists its crews and shifts" {
-  expect read_permits("{permit_headings}P1,Hot, Alpha ; Bravo ,day;night\n").rows
+  expect read_permits("{permit_headings}P1,Hot, Alpha ; Bravo ,day;night\n", none).rows
     == [permit_row("P1", "Hot", ["Alpha", "Bravo"], ["day", "night"])]
 }
 
@@ -20,7 +20,9 @@ test "a permit needs one type, and a blank never means every crew or shift" {
 // Statuses.
 
 fn status_problem(rows: Str) -> (Int?, Problem)? {
-  problem_in(() => { _ = read_permits("id,type,crews,shifts,Status\n{rows}") })
+  problem_in(() => {
+    _ = read_permits("id,type,crews,shifts,Status\n{rows}", none)
+  })
 }
 
 test "a status is one name, and a blank never means active" {
@@ -87,7 +89,7 @@ test "a row may last one day, but can't end before it starts" {
 test "a day needs both date columns, and either column needs a day, even with no rows" {
   (column, other) = each(("valid from", "valid until"), ("valid until", "valid from"))
   text = "id,type,crews,shifts,{column}\n"
-  expect read_permits(text) fails Invalid { line: none, problem: :no_day }
+  expect read_permits(text, none) fails Invalid { line: none, problem: :no_day }
   expect problem_in(() => { _ = read_permits(text, day("2027-01-07")) })
     == (none, :no_date_columns([other]))
 }

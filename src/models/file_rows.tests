@@ -20,7 +20,7 @@ test "damaged input is refused, or else no row is left out" (position: u16, inse
   })
 
   _ = problem_in(() => {
-    register = read_permits(text)
+    register = read_permits(text, none)
     expect register.rows.size == filled_rows(text).size
   })
 
@@ -147,7 +147,7 @@ test "each row of permits is read, or the first bad one is refused" (
 ) {
   (text, rows) = write_rows(shapes, rotation, each("\n", "\r\n"))
   bad = rows.first_where(row => not row.has_names(["id", "type"], ["crews", "shifts"]))
-  register = read_permits(text) catch e {
+  register = read_permits(text, none) catch e {
     expect bad is some(row) and e.line == row.line
     return
   }
@@ -191,7 +191,7 @@ fn refused_lines(text: Str) -> List<Int?> {
   [
     problem_in(() => { _ = read_hazards(text) }),
     problem_in(() => { _ = read_tasks(text) }),
-    problem_in(() => { _ = read_permits(text) }),
+    problem_in(() => { _ = read_permits(text, none) }),
   ].map(problem => try problem?.0)
 }
 
