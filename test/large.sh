@@ -1,8 +1,17 @@
 #!/bin/sh
-# Checks a day that's far larger than a real site's: 10,000 phrases, tasks and permits, and one
-# description of 10 MB with its phrase at the very end.
+# Runs the built program, $PROGRAM, on four days that are far larger than a real site's. They have
+# long files, a description that's dense with matches, a year's register, and many other names.
 set -eu
 
+# Runs the check with these arguments, saves its report in the file out, and expects exit code 1.
+expect_missing_permits() {
+  code=0
+  "$PROGRAM" "$@" > out || code=$?
+  [ "$code" = 1 ] || { echo "$*: expected exit code 1, but got $code"; exit 1; }
+}
+
+# There are 10,000 phrases, tasks and permits, and one description of 10 MB with its phrase at the
+# very end.
 awk 'BEGIN {
   print "phrase,requires" > "hazards.csv"
   print "id,crew,shift,description" > "tasks.csv"
@@ -17,9 +26,7 @@ awk 'BEGIN {
   print "hazard number 2" > "tasks.csv"
 }'
 
-code=0
-"$PROGRAM" hazards.csv tasks.csv permits.csv > out || code=$?
-[ "$code" = 1 ] || { echo "expected exit code 1, but got $code"; exit 1; }
+expect_missing_permits hazards.csv tasks.csv permits.csv
 
 failed='T1000, T2000, T3000, T4000, T5000, T6000, T7000, T8000, T9000, T10000, LONG'
 echo "10,001 tasks: 9,990 passed, 11 failed ($failed)" > expected
@@ -32,9 +39,7 @@ awk 'BEGIN {
   for (i = 0; i < 200000; i++) printf "a "
 }' > tasks.csv
 
-code=0
-"$PROGRAM" hazards.csv tasks.csv permits.csv > out || code=$?
-[ "$code" = 1 ] || { echo "expected exit code 1, but got $code"; exit 1; }
+expect_missing_permits hazards.csv tasks.csv permits.csv
 missing=$(grep -c '^      MISSING' out)
 [ "$missing" = 5 ] || { echo "expected 5 missing types, but got $missing"; exit 1; }
 
@@ -56,9 +61,7 @@ awk 'BEGIN {
   print "P1-99,Hot Work,Crew 9,night,2026-01-01,2026-01-01,Revoked" > "permits.csv"
 }'
 
-code=0
-"$PROGRAM" --date 2027-01-07 hazards.csv tasks.csv permits.csv > out || code=$?
-[ "$code" = 1 ] || { echo "expected exit code 1, but got $code"; exit 1; }
+expect_missing_permits --date 2027-01-07 hazards.csv tasks.csv permits.csv
 
 echo "200 tasks: 75 passed, 125 failed (T1, $(seq -s ', ' -f 'T%g' 77 200))" > expected
 tail -n 1 out | diff expected -
@@ -75,7 +78,5 @@ awk -F , -v OFS=, 'NR > 1 {
   $2 = "hw " number[$1]
 } 1' permits.csv > renamed.csv
 
-code=0
-"$PROGRAM" --date 2027-01-07 hazards.csv tasks.csv renamed.csv > out || code=$?
-[ "$code" = 1 ] || { echo "expected exit code 1, but got $code"; exit 1; }
+expect_missing_permits --date 2027-01-07 hazards.csv tasks.csv renamed.csv
 diff expected out
