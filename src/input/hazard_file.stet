@@ -74,6 +74,16 @@ fn read_entries(text: Str) -> Entries {
       any done in sheet.rows[..at] { rule_in(done) returns rule and rule.listed.has(entry) }
     }
 
+    invariant every done in sheet.rows[..at] {
+      rule_in(done) returns rule and every named in rule.types { entries.type_names.has(named) }
+    }
+
+    invariant every key, _ in entries.type_names.own_names {
+      any done in sheet.rows[..at] {
+        rule_in(done) returns rule and any named in rule.types { named.has_key(key) }
+      }
+    }
+
     Rule { listed, types } = rule_in(row)
     entries.listed.append(listed)
     add_types(row, types, edit entries.type_names)

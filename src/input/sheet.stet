@@ -113,7 +113,11 @@ fn from_filled(take records: List<Record>, damage: Damage?) -> Sheet {
   headings: List<Heading> = if records.is_empty() { [] } else { headings_in(records.remove(0)) }
   shared_headings = Frozen.of(headings)
   var sheet = Sheet { headings, rows: [], damage }
-  for record in take records {
+  for at, record in take records {
+    invariant every done in (old records).first_items(1 + at) {
+      not could_be_several_rows(done.cells)
+    }
+
     if damage_in(record, sheet.headings.size) is some(earlier) {
       sheet.damage = earlier
       break
