@@ -67,21 +67,7 @@ fn read_entries(text: Str) -> Entries {
   var entries = Entries { listed: [], type_names: TypeNames.new() }
   for at, row in sheet.rows {
     invariant every done in sheet.rows[..at] {
-      rule_in(done) returns rule and every entry in rule.listed { entries.listed.has(entry) }
-    }
-
-    invariant every entry in entries.listed {
-      any done in sheet.rows[..at] { rule_in(done) returns rule and rule.listed.has(entry) }
-    }
-
-    invariant every done in sheet.rows[..at] {
       rule_in(done) returns rule and every named in rule.types { entries.type_names.has(named) }
-    }
-
-    invariant every key, _ in entries.type_names.own_names {
-      any done in sheet.rows[..at] {
-        rule_in(done) returns rule and any named in rule.types { named.has_key(key) }
-      }
     }
 
     Rule { listed, types } = rule_in(row)

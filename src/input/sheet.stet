@@ -114,6 +114,7 @@ fn from_filled(take records: List<Record>, damage: Damage?) -> Sheet {
   shared_headings = Frozen.of(headings)
   var sheet = Sheet { headings, rows: [], damage }
   for at, record in take records {
+    // The first of the old records had the headings.
     invariant every done in (old records).first_items(1 + at) {
       not could_be_several_rows(done.cells)
     }
