@@ -70,6 +70,9 @@ fn read_entries(text: Str) -> Entries {
       rule_in(done) returns rule and every named in rule.types { entries.type_names.has(named) }
     }
 
+    // The prover can find this by itself, but only after a long search.
+    invariant every done in sheet.rows[..at] { done.has_no_stray_text() and has_no_patterns(done) }
+
     Rule { listed, types } = rule_in(row)
     entries.listed.append(listed)
     add_types(row, types, edit entries.type_names)
